@@ -1,0 +1,70 @@
+// Sorts a score's lines into their kinds, and finds the column of each character.
+import unicode
+import ./legend { Entry }
+import ./mistake { Place }
+
+// A character of the music, with any combining marks that are typed onto it.
+pub data Glyph { place: Place, char: Char, marks: List<Char> = [] }
+
+// Only a line that begins with a part's name takes up time. That's what keeps an octave dot, which
+// stands on a line with no name, from ever being a rest.
+pub type Line = blank | entry(Entry) | row(name: Text, glyphs: List<Glyph>) | stacked(List<Glyph>)
+
+pub fn read(input: [u8]) -> List<Line> {
+  text = input.utf8() else fail mistake.anywhere("the score isn't UTF-8 text")
+  var lines = List<Line>()
+  for index, line in text.lines() { lines.push(read_line(line, index + 1)) }
+  lines
+}
+
+fn read_line(whole: Str, number: Int) -> Line {
+  start = Place { line: number, column: 1 }
+  (line, _) = unicode.split_suffix_where(without_comment(whole), c => c.is_space())
+  if line.is_empty() { return :blank }
+  if line.char_list().any(c => c != '\t' and c.is_unsafe_to_print()) {
+    fail mistake.at(start, "this line has a control character")
+  }
+
+  if line.cut('=') is (key, some(value)) and not key.has(':') {
+    return :entry(Entry { place: start, key: unicode.trim(key), value: unicode.trim(value) })
+  }
+
+  if line.has('\t') {
+    fail mistake.at(start, "a tab has no fixed width. Line up with spaces")
+  }
+
+  (label, some(music)) = line.cut(':') else return :stacked(glyphs(line, start))
+  [name] = unicode.words(label) else fail mistake.at(start, "a part's name must be one word")
+  :row(name, glyphs(music, Place { line: number, column: unicode.display_width(label) + 2 }))
+}
+
+// A title is kept whole, since it may well be "Study #2".
+fn without_comment(line: Str) -> Str {
+  if unicode.trim(line.cut('=').0) == "title" { line } else { line.cut('#').0 }
+}
+
+fn glyphs(text: Str, start: Place) -> List<Glyph> {
+  var found = List<Glyph>(), column = start.column
+  for char in text.chars {
+    place = Place { line: start.line, column }
+    width = unicode.char_width(char)
+    if width == 0 {
+      edit last = found.last() else fail loose_mark(place)
+      if last.place.column + unicode.char_width(last.char) != column { fail loose_mark(place) }
+      last.marks.push(char)
+    } else if not char.is_space() {
+      found.push(Glyph { place, char })
+    }
+
+    column += width
+  }
+
+  found
+}
+
+fn loose_mark(after: Place) -> mistake.Mistake {
+  mistake.at(
+    Place { ..after, column: max(after.column - 1, 1) },
+    "this combining mark isn't on a sign",
+  )
+}

@@ -1,0 +1,34 @@
+fn described(text: Str) -> Text {
+  lines = read(text) catch e { return e.text() }
+  lines
+    .map(line => match line {
+      :blank => "blank"
+      :entry(entry) => "{entry.key} is {entry.value}"
+      :row(name, glyphs) => "{name} has {listed(glyphs)}"
+      :stacked(glyphs) => "stacked {listed(glyphs)}"
+    })
+    .join("; ")
+}
+
+fn listed(glyphs: [Glyph]) -> Text {
+  glyphs.map(each => "{each.char}{"*".repeat(each.marks.size)}@{each.place.column}").join(" ")
+}
+
+test described {
+  "cycle = 8  # beats"       => "cycle is 8"
+  "title = Study #2: Rain"   => "title is Study #2: Rain"
+  "  \n# title = none\n"     => "blank; blank"
+  "\u{feff}a: 1 .\r\n   .\t" => "a has 1@4 .@6; stacked .@4"
+  "a:12 # 3"                 => "a has 1@3 2@4"
+  "a: 1\u{307}\u{305} 2"     => "a has 1**@4 2@6"
+  "gende\u{300}r:\u{a0}1"    => "gende\u{300}r has 1@9"
+  "鉦: 1"                    => "鉦 has 1@5"
+  "a: 1 \u{307}"             => "1:5: this combining mark isn't on a sign"
+  "\u{323}"                  => "1:1: this combining mark isn't on a sign"
+  "a:\t1"                    => "1:1: a tab has no fixed width. Line up with spaces"
+  "\na b: 1"                 => "2:1: a part's name must be one word"
+  ": 1"                      => "1:1: a part's name must be one word"
+  "title = \u{1b}[2J"        => "1:1: this line has a control character"
+}
+
+expect read([0xff]) fails mistake.Mistake { place: none, .. }
