@@ -1,0 +1,23 @@
+// What the tests of several modules share.
+import ./legend { Legend }
+import ./lines { Line }
+
+// This goes after a test's music, so that the music begins on line 1.
+pub const signs_legend = """
+
+  notes = 1 2 3 5 6
+  gongs = G P
+  rest = .
+  hold = -
+  bar = |
+  high = . '
+  low = . ,
+  overline = _
+  pair = a b
+  """
+
+pub fn page(music: Str) -> (List<Line>, Legend) {
+  page_lines = lines.read("{music}\n{signs_legend}\ncycle = 1")
+  legend_entries = page_lines.filter_map(line => if line is :entry(entry) { entry } else { none })
+  (page_lines, legend.read(legend_entries))
+}

@@ -1,0 +1,27 @@
+import ./samples
+
+// Writes each sign, with ^ for a high dot, v for a low one and / for an overline.
+pub fn described(signs: Signs) -> Text {
+  signs.values()
+    .map(sign => {
+      "{sign.char}{"^".repeat(sign.high)}{"v".repeat(sign.low)}{"/".repeat(sign.overlines)}"
+    })
+    .join(" ")
+}
+
+fn gathered(music: Str) -> Text {
+  (lines, legend) = samples.page(music)
+  described(read(lines, legend)) catch e { e.text() }
+}
+
+test gathered {
+  "a: 1. | - G"                 => "1 . - G"
+  "a: 1\u{307} 6\u{323}\u{323}" => "1^ 6vv"
+  "a: 1\u{305}.\u{304}-\u{33f}" => "1/ ./ -//"
+  "a: 1\u{305}\u{307}\u{305}"   => "1^//"
+  "a: 1 4"                      => `1:6: the legend has no note, rest, hold, gong or bar "4"`
+  "a: 1\u{301}"                 => "1:4: the mark U+0301 is neither an octave dot nor an overline"
+}
+
+expect gathered("a: {each(".", "-", "G", "|")}{each("\u{307}", "\u{323}")}")
+  == "1:4: only a note can have an octave dot"
