@@ -1,6 +1,7 @@
 // What the tests of several modules share.
 import ./legend { Legend }
 import ./lines { Line }
+import ./signs { Signs }
 
 // This goes after a test's music, so that the music begins on line 1.
 pub const signs_legend = """
@@ -20,4 +21,13 @@ pub fn page(music: Str) -> (List<Line>, Legend) {
   page_lines = lines.read("{music}\n{signs_legend}\ncycle = 1")
   legend_entries = page_lines.filter_map(line => if line is :entry(entry) { entry } else { none })
   (page_lines, legend.read(legend_entries))
+}
+
+// Writes each sign, with ^ for a high dot, v for a low one and / for an overline.
+pub fn described(signs: Signs) -> Text {
+  signs.values()
+    .map(sign => {
+      "{sign.char}{"^".repeat(sign.high)}{"v".repeat(sign.low)}{"/".repeat(sign.overlines)}"
+    })
+    .join(" ")
 }

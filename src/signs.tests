@@ -1,17 +1,8 @@
 import ./samples
 
-// Writes each sign, with ^ for a high dot, v for a low one and / for an overline.
-pub fn described(signs: Signs) -> Text {
-  signs.values()
-    .map(sign => {
-      "{sign.char}{"^".repeat(sign.high)}{"v".repeat(sign.low)}{"/".repeat(sign.overlines)}"
-    })
-    .join(" ")
-}
-
 fn gathered(music: Str) -> Text {
   (lines, legend) = samples.page(music)
-  described(read(lines, legend)) catch e { e.text() }
+  samples.described(read(lines, legend)) catch e { e.text() }
 }
 
 test gathered {
