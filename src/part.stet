@@ -1,0 +1,69 @@
+// A part: its signs as they're written, and the time that each one takes up in the gong cycle.
+import ./beats { Cycle, Overlines, Ticks }
+import ./mistake { Place }
+import ./pitch { Pitch }
+
+// A hold carries on whatever is before it, which may be a rest.
+pub type Action = strike(Pitch) | rest | hold
+
+pub data Written { place: Place, action: Action, overlines: Overlines }
+
+// A sign in time. It lasts from `start` up to, but not including, `end`.
+pub data Cell { written: Written, start: Ticks, end: Ticks, sound: Pitch? }
+
+pub type Part { pub readonly name: Text, pub readonly cycle: Cycle, pub readonly cells: List<Cell> }
+  // The part fills the cycle, with no gap and no overlap.
+  claim @cells.size > 0 and @cells[0].start == 0 and @cells[@cells.size - 1].end == @cycle
+  claim every i in 1..@cells.size { @cells[i - 1].end == @cells[i].start }
+  claim every cell in @cells { cell.start < cell.end }
+
+pub type Misfit = wrong_length(Ticks) | only_holds
+
+pub fn length(signs: [Written]) -> Ticks { signs.sum(sign => beats.duration(sign.overlines)) }
+
+spec fn sounds_right(cell: Cell, before: Pitch?) -> Bool {
+  match cell.written.action {
+    :strike(pitch) => cell.sound == pitch
+    :rest => cell.sound is none
+    :hold => cell.sound == before
+  }
+}
+
+pub fn Part.new(take name: Text, signs: [Written], cycle: Cycle) -> Part {
+  claim succeeds == (length(signs) == cycle and signs.any(sign => sign.action != :hold))
+  claim if succeeds { result.cycle == cycle and result.cells.size == signs.size }
+
+  // Each sign is kept, in order, and lasts a beat that's halved once for each overline.
+  claim if succeeds {
+    every i, cell in result.cells {
+      cell.written == signs[i] and cell.end - cell.start == beats.duration(signs[i].overlines)
+    }
+  }
+
+  claim if succeeds {
+    every i in 1..signs.size { sounds_right(result.cells[i], result.cells[i - 1].sound) }
+  }
+
+  total = length(signs)
+  if total != cycle { fail Misfit.wrong_length(total) }
+
+  // The cycle repeats, so a hold at its start carries on the sound that it ends with.
+  closing = signs.last_where(sign => sign.action != :hold) else fail Misfit.only_holds
+  var cells = List<Cell>(), start = 0, sound = sound_after(closing.action, none)
+  for written in signs {
+    end = start + beats.duration(written.overlines)
+    sound = sound_after(written.action, sound)
+    cells.push(Cell { written, start, end, sound })
+    start = end
+  }
+
+  Part { name, cycle, cells }
+}
+
+fn sound_after(action: Action, before: Pitch?) -> Pitch? {
+  match action {
+    :strike(pitch) => pitch
+    :rest => none
+    :hold => before
+  }
+}
