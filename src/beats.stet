@@ -32,7 +32,7 @@ pub fn fraction(ticks: Ticks) -> Text {
 
 // Writes a length with its unit, as in "1/4 beat" or "2 beats".
 pub fn length(ticks: Ticks) -> Text {
-  "{fraction(ticks)} {if ticks <= ticks_per_beat { "beat" } else { "beats" }}"
+  "{fraction(ticks)} {if 0 < ticks <= ticks_per_beat { "beat" } else { "beats" }}"
 }
 
 // Writes a time as musicians count it, with the start of the cycle as beat 1.
