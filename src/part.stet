@@ -67,3 +67,17 @@ fn sound_after(action: Action, before: Pitch?) -> Pitch? {
     :hold => before
   }
 }
+
+// Returns how long a cell lasts together with the holds after it, even past the cycle's end.
+pub fn Part.ringing_time(self, index: Size) -> Ticks {
+  require index < @cells.size
+
+  var total = 0
+  for ahead in 0..@cells.size {
+    cell = @cells[(index + ahead) % @cells.size]
+    if ahead > 0 and cell.written.action != :hold { break }
+    total += cell.end - cell.start
+  }
+
+  total
+}
