@@ -16,6 +16,7 @@ pub type Part { pub readonly name: Text, pub readonly cycle: Cycle, pub readonly
   claim @cells.size > 0 and @cells[0].start == 0 and @cells[@cells.size - 1].end == @cycle
   claim every i in 1..@cells.size { @cells[i - 1].end == @cells[i].start }
   claim every cell in @cells { cell.start < cell.end }
+  claim every i in 0..@cells.size, j in i + 1..@cells.size { @cells[i].end <= @cells[j].start }
 
 pub type Misfit = wrong_length(Ticks) | only_holds
 

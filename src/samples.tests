@@ -1,6 +1,7 @@
 // What the tests of several modules share.
 import ./legend { Legend }
 import ./lines { Line }
+import ./score { Score }
 import ./signs { Signs }
 
 // This goes after a test's music, so that the music begins on line 1.
@@ -30,4 +31,9 @@ pub fn described(signs: Signs) -> Text {
       "{sign.char}{"^".repeat(sign.high)}{"v".repeat(sign.low)}{"/".repeat(sign.overlines)}"
     })
     .join(" ")
+}
+
+// Reads a score whose pair is a and b.
+pub fn score_of(cycle: Str, music: [Str]) -> Score {
+  score.read("{music.join("\n")}\n{signs_legend}\ncycle = {cycle}")
 }

@@ -1,10 +1,7 @@
 import ./samples
 
 fn timed_notes(cycle: Str, music: [Str]) -> Text {
-  score = read("{music.join("\n")}\n{samples.signs_legend}\ncycle = {cycle}") catch e {
-    return e.text()
-  }
-
+  score = samples.score_of(cycle, music) catch e { return e.text() }
   score.parts().map(each => "{each.name}: {strikes(each).join(" ")}").join("; ")
 }
 
