@@ -26,6 +26,7 @@ pub fn spans(first: Part, second: Part) -> List<Span> {
   // The spans fill the cycle, in order.
   claim result.size > 0 and result[0].start == 0 and result[result.size - 1].end == first.cycle
   claim every k in 1..result.size { result[k - 1].end == result[k].start }
+  claim every k in 0..result.size, l in k + 1..result.size { result[k].end <= result[l].start }
 
   // Each one is where a sign of each player overlaps, and no such overlap is left out.
   claim every span in result {

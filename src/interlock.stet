@@ -1,0 +1,116 @@
+// Finds where the pair leaves a hole, or sounds notes together that the composer hasn't listed.
+import ./beats { Ticks }
+import ./legend { Chord }
+import ./mistake { Place }
+import ./part { Cell }
+import ./pitch { Pitch }
+import ./score { Score }
+import ./weave { Span }
+
+pub type Trouble = hole | clash(first: Pitch, second: Pitch)
+
+// The places are those of each player's sign as the trouble begins.
+pub data Finding { start: Ticks, end: Ticks, trouble: Trouble, first_at: Place, second_at: Place }
+
+spec fn is_listed(a: Pitch, b: Pitch, together: [Chord]) -> Bool {
+  any chord in together {
+    (chord.one == a and chord.other == b) or (chord.one == b and chord.other == a)
+  }
+}
+
+// No interval is acceptable by itself, not even a unison.
+fn judge(first: Pitch?, second: Pitch?, together: [Chord]) -> Trouble? {
+  claim (result == :hole) == (first is none and second is none)
+  claim match (first, second) {
+    (some(a), some(b)) => if is_listed(a, b, together) {
+      result is none
+    } else {
+      result == :clash(a, b)
+    }
+    else => result is not some(:clash(_, _))
+  }
+
+  match (first, second) {
+    (none, none) => :hole
+    (some(one), some(other)) => {
+      is_allowed =
+        together.has(Chord { one, other }) or together.has(Chord { one: other, other: one })
+      if is_allowed { none } else { :clash(one, other) }
+    }
+    else => none
+  }
+}
+
+spec fn is_during(cell: Cell, time: Int) -> Bool { cell.start <= time < cell.end }
+
+spec fn covers(finding: Finding, time: Int) -> Bool { finding.start <= time < finding.end }
+
+pub fn findings(score: Score) -> List<Finding> {
+  claim every finding in result { finding.start < finding.end <= score.legend.cycle }
+  claim every k in 1..result.size { result[k - 1].end <= result[k].start }
+
+  // At every instant, any trouble is reported, and whatever is reported is the trouble.
+  claim every a in score.first.cells, b in score.second.cells {
+    trouble = judge(a.sound, b.sound, score.legend.together)
+    every time: Int {
+      if is_during(a, time) and is_during(b, time) {
+        (trouble is none or any finding in result { covers(finding, time) })
+          and every finding in result {
+            if covers(finding, time) { trouble == finding.trouble }
+          }
+      }
+    }
+  }
+
+  in_spans(weave.spans(score.first, score.second), score.legend.together)
+}
+
+// Trouble that goes on with no new stroke is one finding, however many signs it's written with.
+fn in_spans(spans: [Span], together: [Chord]) -> List<Finding> {
+  proved require every span in spans { span.start < span.end }
+  proved require every k in 0..spans.size, l in k + 1..spans.size { spans[k].end <= spans[l].start }
+  claim every finding in result {
+    finding.start < finding.end and any span in spans { span.end == finding.end }
+  }
+
+  claim every k in 1..result.size { result[k - 1].end <= result[k].start }
+  claim every span in spans { is_reported(span, result, together) }
+
+  var found = List<Finding>()
+  for at, span in spans {
+    invariant every finding in found {
+      finding.start < finding.end and any done in spans[..at] { done.end == finding.end }
+    }
+
+    invariant every done in spans[..at] { is_reported(done, found, together) }
+
+    trouble = judge(span.first.sound, span.second.sound, together) else continue
+    is_struck = span.struck(span.first) is not none or span.struck(span.second) is not none
+    if edit found.last() is some(last)
+        and last.end == span.start
+        and last.trouble == trouble
+        and not is_struck {
+      last.end = span.end
+    } else {
+      found.push(Finding {
+        start: span.start,
+        end: span.end,
+        trouble,
+        first_at: span.first.written.place,
+        second_at: span.second.written.place,
+      })
+    }
+  }
+
+  found
+}
+
+// A finding covers the span if it has trouble, and no finding says anything else about it.
+spec fn is_reported(span: Span, found: [Finding], together: [Chord]) -> Bool {
+  trouble = judge(span.first.sound, span.second.sound, together)
+  (trouble is none
+      or any finding in found { finding.start <= span.start and span.end <= finding.end })
+    and every finding in found {
+      if finding.start < span.end and span.start < finding.end { trouble == finding.trouble }
+    }
+}
