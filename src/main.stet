@@ -2,20 +2,39 @@
 import cli
 import io
 import system
+import ./interlock
 import ./mistake { Mistake }
 import ./report
-import ./score
+import ./score { Score }
 
 // Reads gamelan parts in number notation, and shows how two players interlock.
 data Options {
   file: cli.FileOrDash?,  // the score, or standard input if there's none
+  check: Bool,            // list the holes and clashes, and exit with 1 if there are any
   notes: Bool,            // list every note with its beat and length
 }
 
 Options is cli.Cli { file as "FILE" }
 
+const exit_findings: u8 = 1
 const exit_refused: u8 = 2
 const exit_output_lost: u8 = 3
+
+data Output { text: Text, has_findings: Bool }
+
+// Prints the sections that were asked for, or the usual ones if none was.
+fn sections(piece: Score, options: Options) -> Output {
+  is_usual = not (options.check or options.notes)
+  var texts = List<Text>(), has_findings = false
+  if options.notes { texts.push(report.timed_notes(piece)) }
+  if options.check or is_usual {
+    findings = interlock.findings(piece)
+    has_findings = not findings.is_empty()
+    texts.push(report.check(piece, findings))
+  }
+
+  Output { text: texts.join("\n"), has_findings }
+}
 
 fn complain(exit_code: u8, message: Str) -> u8 {
   io.report(exit_code, "kotekan: {system.unquoted_line(message)}")
@@ -34,10 +53,10 @@ fn main() -> u8 {
   }
 
   piece = score.read(input) catch e { return complain(exit_refused, located(e, options.file)) }
-  output = if options.notes { report.timed_notes(piece) } else { "" }
-  io.with_stdout(add => add(output)) catch e {
+  output = sections(piece, options)
+  io.with_stdout(add => add(output.text)) catch e {
     return complain(exit_output_lost, "the output is incomplete: {e}")
   }
 
-  0
+  if output.has_findings { exit_findings } else { 0 }
 }

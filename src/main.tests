@@ -38,6 +38,23 @@ test "the notes are listed as the composer's own legend has them" with scenarios
   })
 }
 
+const study_check = """
+  Check of polos and sangsih: 1 hole, 1 clash
+
+  beat   length  polos at  sangsih at  what happens
+  4+1/4  1/4     16:42     21:42       hole: neither player sounds
+  4+1/2  1/2     16:44     21:44       clash: 3+5 isn't on your list
+
+  """
+
+test "the check exits with 1 only if it finds something" with scenarios {
+  with_tool(() => {
+    expect run_command("--check study.txt") == CommandResult { exit_code: 1, stdout: study_check }
+    expect run_command("--check", input: "{tiny}\ntogether = 1^+3 3+2")
+      == CommandResult { stdout: "Check of lanang and wadon: 0 holes, 0 clashes\n" }
+  })
+}
+
 fn refused(message: Str) -> CommandResult {
   CommandResult { exit_code: 2, stderr: "kotekan: {message}\n" }
 }

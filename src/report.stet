@@ -1,6 +1,7 @@
 // The sections of text that the command prints.
 import unicode
 import ./beats
+import ./interlock { Finding }
 import ./part { Part }
 import ./score { Score }
 
@@ -21,4 +22,30 @@ fn note_rows(part: Part) -> List<List<Text>> {
   }
 
   rows
+}
+
+pub fn check(score: Score, findings: [Finding]) -> Text {
+  first = score.first.name
+  second = score.second.name
+  holes = findings.count(finding => finding.trouble == :hole)
+  clashes = findings.size - holes
+  heading = "Check of {first} and {second}: "
+    + "{holes.with_noun("hole", "holes")}, {clashes.with_noun("clash", "clashes")}\n"
+  if findings.is_empty() { return heading }
+
+  var rows: List<List<Text>> = [["beat", "length", "{first} at", "{second} at", "what happens"]]
+  for finding in findings {
+    rows.push([
+      beats.position(finding.start),
+      beats.fraction(finding.end - finding.start),
+      finding.first_at.text(),
+      finding.second_at.text(),
+      match finding.trouble {
+        :hole => "hole: neither player sounds"
+        :clash(a, b) => "clash: {a.text()}+{b.text()} isn't on your list"
+      },
+    ])
+  }
+
+  "{heading}\n{unicode.format_table(rows, [])}"
 }
