@@ -10,11 +10,15 @@ import ./score { Score }
 // Reads gamelan parts in number notation, and shows how two players interlock.
 data Options {
   file: cli.FileOrDash?,  // the score, or standard input if there's none
+  practice: List<Text>,   // show the practice part with this name
   check: Bool,            // list the holes and clashes, and exit with 1 if there are any
   notes: Bool,            // list every note with its beat and length
+  width: Width = 80,      // break lines of music to fit this many columns
 }
 
-Options is cli.Cli { file as "FILE" }
+type Width = Int where it >= 1
+
+Options is cli.Cli { file as "FILE", practice as "--practice PART" }
 
 const exit_findings: u8 = 1
 const exit_refused: u8 = 2
@@ -24,8 +28,22 @@ data Output { text: Text, has_findings: Bool }
 
 // Prints the sections that were asked for, or the usual ones if none was.
 fn sections(piece: Score, options: Options) -> Output {
-  is_usual = not (options.check or options.notes)
+  is_usual = options.practice.is_empty() and not (options.check or options.notes)
   var texts = List<Text>(), has_findings = false
+  if not piece.legend.title.is_empty() and (is_usual or not options.practice.is_empty()) {
+    texts.push("{piece.legend.title}\n")
+  }
+
+  names: List<Text> = if is_usual {
+    [piece.first.name, piece.second.name]
+  } else {
+    options.practice
+  }
+
+  for name in names {
+    texts.push(report.practice(piece, piece.part(name), options.width))
+  }
+
   if options.notes { texts.push(report.timed_notes(piece)) }
   if options.check or is_usual {
     findings = interlock.findings(piece)
@@ -53,7 +71,10 @@ fn main() -> u8 {
   }
 
   piece = score.read(input) catch e { return complain(exit_refused, located(e, options.file)) }
-  output = sections(piece, options)
+  output = sections(piece, options) catch e {
+    return complain(exit_refused, located(e, options.file))
+  }
+
   io.with_stdout(add => add(output.text)) catch e {
     return complain(exit_output_lost, "the output is incomplete: {e}")
   }

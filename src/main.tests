@@ -55,6 +55,38 @@ test "the check exits with 1 only if it finds something" with scenarios {
   })
 }
 
+test "a practice part is drawn above the slower part and the gongs" with scenarios {
+  sheet = """
+    Small study
+
+    Practice part for sangsih
+
+    beat     1         2
+             _______   _______
+             _______   _______
+    sangsih: . 1 2 .   1 2 . 1
+    jublag:  6         -
+             .
+
+    gong:    .         P
+
+    beat     3         4
+             _______   _____
+             _______   ___
+             .     .
+    sangsih: 1 . 6 1   . . 5
+    jublag:  3         -
+    gong:    .         G
+
+    """
+  with_tool(() => {
+    expect run_command("--practice sangsih --width 30 study.txt") == CommandResult { stdout: sheet }
+    expect run_command("--practice jublag study.txt").stdout.count("jublag:") == 1
+    expect run_command("--practice ugal tiny.txt")
+      == refused(`tiny.txt: there's no part "ugal". The parts are lanang, wadon`)
+  })
+}
+
 fn refused(message: Str) -> CommandResult {
   CommandResult { exit_code: 2, stderr: "kotekan: {message}\n" }
 }

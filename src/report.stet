@@ -2,8 +2,10 @@
 import unicode
 import ./beats
 import ./interlock { Finding }
+import ./legend { Legend }
 import ./part { Part }
 import ./score { Score }
+import ./staff { Row }
 
 // Lists each note as it was read, so that the composer can see where a dot or an overline went.
 pub fn timed_notes(score: Score) -> Text {
@@ -48,4 +50,19 @@ pub fn check(score: Score, findings: [Finding]) -> Text {
   }
 
   "{heading}\n{unicode.format_table(rows, [])}"
+}
+
+// Draws one part above those that the pair plays against, such as the slower part and the gongs.
+pub fn practice(score: Score, part: Part, width: Int) -> Text {
+  under = score.others.filter(other => other.name != part.name)
+  rows = ([part] + under).map(each => as_written(each, score.legend))
+  "Practice part for {part.name}\n\n{staff.draw(rows, score.legend, width)}"
+}
+
+fn as_written(part: Part, legend: Legend) -> Row {
+  symbols = part.cells.map(cell => {
+    staff.symbol(cell.start, cell.written.action, cell.written.overlines, legend)
+  })
+
+  Row { label: "{part.name}:", symbols }
 }

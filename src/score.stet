@@ -22,6 +22,14 @@ pub type Score {
 
 pub fn Score.parts(self) -> List<Part> { [@first, @second] + @others }
 
+pub fn Score.part(self, name: Str) -> Part {
+  all = @parts()
+  all.first_where(each => each.name == name) else {
+    names = all.map(each => each.name).join(", ")
+    fail mistake.anywhere("there's no part \"{name}\". The parts are {names}")
+  }
+}
+
 // One line of a part. A long part has several, which are played one after another.
 data Row { name: Text, line: Int, signs: List<Written> }
 
