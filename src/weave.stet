@@ -42,6 +42,15 @@ pub fn spans(first: Part, second: Part) -> List<Span> {
     }
   }
 
+  // Each sign begins a span.
+  claim every a in first.cells {
+    any span in result { span.first == a and span.start == a.start }
+  }
+
+  claim every b in second.cells {
+    any span in result { span.second == b and span.start == b.start }
+  }
+
   var found = List<Span>(), i = 0, j = 0, start = 0
   while start < first.cycle {
     invariant 0 <= i <= first.cells.size and 0 <= j <= second.cells.size and start <= first.cycle
@@ -61,6 +70,18 @@ pub fn spans(first: Part, second: Part) -> List<Span> {
     invariant every a in first.cells, b in second.cells {
       if meet(a, b) and max(a.start, b.start) < start {
         any span in found { is_overlap(span, a, b) }
+      }
+    }
+
+    invariant every a in first.cells {
+      if a.start < start {
+        any span in found { span.first == a and span.start == a.start }
+      }
+    }
+
+    invariant every b in second.cells {
+      if b.start < start {
+        any span in found { span.second == b and span.start == b.start }
       }
     }
 

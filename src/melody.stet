@@ -1,0 +1,103 @@
+// The single melody that the pair makes together.
+import ./beats { Ticks }
+import ./part { Part }
+import ./pitch { Pitch }
+import ./score { Score }
+import ./weave { Span }
+
+// `first` and `second` are what each player strikes as the step begins. A step with neither is a
+// silence, or a note that rings on from the end of the cycle.
+pub data Step { start: Ticks, end: Ticks, first: Pitch?, second: Pitch?, is_sounding: Bool }
+
+pub fn Step.is_struck(self) -> Bool { @first is not none or @second is not none }
+
+spec fn strikes(part: Part, time: Int, pitch: Pitch) -> Bool {
+  any cell in part.cells { cell.start == time and cell.written.action == :strike(pitch) }
+}
+
+pub fn combine(score: Score) -> List<Step> {
+  // The melody fills the cycle.
+  claim fills(result, score.legend.cycle)
+
+  // It has each note that either player strikes, at its time and as that player's.
+  claim every cell in score.first.cells {
+    if cell.written.action is :strike(pitch) {
+      any step in result { step.start == cell.start and step.first == pitch }
+    }
+  }
+
+  claim every cell in score.second.cells {
+    if cell.written.action is :strike(pitch) {
+      any step in result { step.start == cell.start and step.second == pitch }
+    }
+  }
+
+  // It has no other note.
+  claim every step in result {
+    if step.first is some(pitch) { strikes(score.first, step.start, pitch) }
+  }
+
+  claim every step in result {
+    if step.second is some(pitch) { strikes(score.second, step.start, pitch) }
+  }
+
+  joined(weave.spans(score.first, score.second))
+}
+
+spec fn fills(steps: [Step], end: Int) -> Bool {
+  steps.size > 0
+    and steps[0].start == 0
+    and steps[steps.size - 1].end == end
+    and (every step in steps { step.start < step.end })
+    and every k in 1..steps.size { steps[k - 1].end == steps[k].start }
+}
+
+spec fn begins(span: Span, step: Step) -> Bool {
+  step.start == span.start
+    and step.first == span.struck(span.first)
+    and step.second == span.struck(span.second)
+}
+
+spec fn is_kept(span: Span, steps: [Step]) -> Bool {
+  (span.struck(span.first) is none and span.struck(span.second) is none)
+    or any step in steps { begins(span, step) }
+}
+
+// A step lasts until the next stroke, or until the sound gives way to silence.
+fn joined(spans: [Span]) -> List<Step> {
+  proved require spans.size > 0 and spans[0].start == 0
+  proved require every span in spans { span.start < span.end }
+  proved require every k in 1..spans.size { spans[k - 1].end == spans[k].start }
+  claim fills(result, spans[spans.size - 1].end)
+  claim every span in spans { is_kept(span, result) }
+  claim every step in result {
+    any span in spans { begins(span, step) }
+  }
+
+  var steps = List<Step>()
+  for at, span in spans {
+    invariant if at == 0 { steps.size == 0 } else { fills(steps, spans[at - 1].end) }
+    invariant every done in spans[..at] { is_kept(done, steps) }
+    invariant every step in steps {
+      any done in spans { begins(done, step) }
+    }
+
+    step = Step {
+      start: span.start,
+      end: span.end,
+      first: span.struck(span.first),
+      second: span.struck(span.second),
+      is_sounding: span.first.sound is not none or span.second.sound is not none,
+    }
+
+    if edit steps.last() is some(last)
+        and not step.is_struck()
+        and last.is_sounding == step.is_sounding {
+      last.end = step.end
+    } else {
+      steps.push(step)
+    }
+  }
+
+  steps
+}
