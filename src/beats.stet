@@ -19,6 +19,25 @@ pub fn duration(overlines: Overlines) -> Ticks {
   ticks_per_beat >> overlines
 }
 
+// Returns the overlines of the signs that it takes to write out this stretch of time. Each sign
+// starts on a multiple of its own length, so none runs over a beat.
+pub fn spell(start: Ticks, end: Ticks) -> List<Overlines> {
+  require start <= end
+  claim result.sum(overlines => duration(overlines)) == end - start
+
+  var spelled = List<Overlines>(), time = start
+  while time < end {
+    invariant time <= end and spelled.sum(overlines => duration(overlines)) == time - start
+
+    var overlines: Overlines = 0
+    while time % duration(overlines) != 0 or duration(overlines) > end - time { overlines += 1 }
+    spelled.push(overlines)
+    time += duration(overlines)
+  }
+
+  spelled
+}
+
 // Writes a number of beats in lowest terms, as in 3, 1/4 or 2+3/8.
 pub fn fraction(ticks: Ticks) -> Text {
   whole = ticks / ticks_per_beat

@@ -4,6 +4,10 @@ test "each overline halves a duration" {
   expect duration(overlines + 1) * 2 == duration(overlines)
 }
 
+expect spell(0, ticks_per_beat / 4 * 11) == [0, 0, 1, 2]
+expect spell(ticks_per_beat / 4, ticks_per_beat / 4 * 5) == [2, 1, 2]
+expect spell(1, ticks_per_beat).size == max_overlines
+
 expect fraction(0) == "0"
 expect fraction(3 * ticks_per_beat) == "3"
 expect fraction(ticks_per_beat / 4) == "1/4"

@@ -10,6 +10,7 @@ import ./score { Score }
 // Reads gamelan parts in number notation, and shows how two players interlock.
 data Options {
   file: cli.FileOrDash?,  // the score, or standard input if there's none
+  melody: Bool,           // show the melody that the pair makes together
   practice: List<Text>,   // show the practice part with this name
   check: Bool,            // list the holes and clashes, and exit with 1 if there are any
   notes: Bool,            // list every note with its beat and length
@@ -26,32 +27,32 @@ const exit_output_lost: u8 = 3
 
 data Output { text: Text, has_findings: Bool }
 
-// Prints the sections that were asked for, or the usual ones if none was.
+// If no section is asked for, the command prints all but the list of notes.
+fn with_usual_sections(options: Options, piece: Score) -> Options {
+  if options.melody or options.check or options.notes or not options.practice.is_empty() {
+    return options
+  }
+
+  Options { ..options, melody: true, practice: [piece.first.name, piece.second.name], check: true }
+}
+
 fn sections(piece: Score, options: Options) -> Output {
-  is_usual = options.practice.is_empty() and not (options.check or options.notes)
-  var texts = List<Text>(), has_findings = false
-  if not piece.legend.title.is_empty() and (is_usual or not options.practice.is_empty()) {
-    texts.push("{piece.legend.title}\n")
+  findings = interlock.findings(piece)
+  has_music = options.melody or not options.practice.is_empty()
+
+  var texts = List<Text>()
+  if has_music and not piece.legend.title.is_empty() { texts.push("{piece.legend.title}\n") }
+  if options.melody {
+    texts.push(report.combined_melody(piece, findings, options.width))
   }
 
-  names: List<Text> = if is_usual {
-    [piece.first.name, piece.second.name]
-  } else {
-    options.practice
-  }
-
-  for name in names {
+  for name in options.practice {
     texts.push(report.practice(piece, piece.part(name), options.width))
   }
 
   if options.notes { texts.push(report.timed_notes(piece)) }
-  if options.check or is_usual {
-    findings = interlock.findings(piece)
-    has_findings = not findings.is_empty()
-    texts.push(report.check(piece, findings))
-  }
-
-  Output { text: texts.join("\n"), has_findings }
+  if options.check { texts.push(report.check(piece, findings)) }
+  Output { text: texts.join("\n"), has_findings: options.check and not findings.is_empty() }
 }
 
 fn complain(exit_code: u8, message: Str) -> u8 {
@@ -71,7 +72,7 @@ fn main() -> u8 {
   }
 
   piece = score.read(input) catch e { return complain(exit_refused, located(e, options.file)) }
-  output = sections(piece, options) catch e {
+  output = sections(piece, with_usual_sections(options, piece)) catch e {
     return complain(exit_refused, located(e, options.file))
   }
 

@@ -87,6 +87,45 @@ test "a practice part is drawn above the slower part and the gongs" with scenari
   })
 }
 
+const study_melody = """
+  Small study
+
+  Combined melody
+  p polos, s sangsih, + both, - still ringing, ? hole, ! clash
+
+  beat    1         2         3         4
+          _______   _______   _______   _____
+          _______   _______   _______   ___
+  melody: 6 1 2 6   1 2 6 1   3 5 6 3   5 . 3
+          .     .       .
+
+                              .     .
+  with                        1     1       5
+  player  p + s p   + s p +   + p s +   p   +
+  check                                   ? !
+  jublag: 6         -         3         -
+          .
+
+  gong:   .         P         .         G
+
+  """
+
+test "the melody shows who plays each note, and where the findings are" with scenarios {
+  with_tool(() => {
+    expect run_command("--melody study.txt") == CommandResult { stdout: study_melody }
+    expect run_command("--melody", input: tiny.replace("wadon", "lalah")).stdout
+      .contains("a lanang, b lalah, + both, ~ still ringing")
+  })
+}
+
+test "with no options, it prints the melody, both practice parts and the check" with scenarios {
+  with_tool(() => {
+    parts = run_command("--practice polos --practice sangsih study.txt").stdout
+    stdout = "{study_melody}{parts.trim_prefix("Small study\n")}\n{study_check}"
+    expect run_command("study.txt") == CommandResult { exit_code: 1, stdout }
+  })
+}
+
 fn refused(message: Str) -> CommandResult {
   CommandResult { exit_code: 2, stderr: "kotekan: {message}\n" }
 }

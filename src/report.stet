@@ -1,11 +1,13 @@
 // The sections of text that the command prints.
 import unicode
-import ./beats
+import ./beats { Ticks }
 import ./interlock { Finding }
 import ./legend { Legend }
-import ./part { Part }
+import ./melody { Step }
+import ./part { Action, Part }
+import ./pitch { Pitch }
 import ./score { Score }
-import ./staff { Row }
+import ./staff { Row, Symbol }
 
 // Lists each note as it was read, so that the composer can see where a dot or an overline went.
 pub fn timed_notes(score: Score) -> Text {
@@ -65,4 +67,77 @@ fn as_written(part: Part, legend: Legend) -> Row {
   })
 
   Row { label: "{part.name}:", symbols }
+}
+
+const both_mark: Char = '+'
+const hole_mark: Char = '?'
+const clash_mark: Char = '!'
+
+// Draws the pair's melody, with who plays each note and where the findings are.
+pub fn combined_melody(score: Score, findings: [Finding], width: Int) -> Text {
+  steps = melody.combine(score)
+  (first_mark, second_mark) = player_marks(score.first.name, score.second.name)
+
+  var partner = List<Symbol>(), players = List<Symbol>()
+  for step in steps {
+    match (step.first, step.second) {
+      (some(first), some(second)) => {
+        if first != second { partner.push(Symbol { start: step.start, pitch: second }) }
+        players.push(mark(step.start, both_mark))
+      }
+      (some(_), none) => players.push(mark(step.start, first_mark))
+      (none, some(_)) => players.push(mark(step.start, second_mark))
+      (none, none) => {}
+    }
+  }
+
+  troubles = findings.map(each => {
+    mark(each.start, if each.trouble == :hole { hole_mark } else { clash_mark })
+  })
+
+  rows: List<Row> = [
+    Row { label: "melody:", symbols: steps.flat_map(step => spelled(step, score.legend)) },
+    Row { label: "with", symbols: partner },
+    Row { label: "player", symbols: players },
+    Row { label: "check", symbols: troubles },
+  ]
+  under = score.others.map(other => as_written(other, score.legend))
+  key = "{first_mark} {score.first.name}, {second_mark} {score.second.name}, {both_mark} both, "
+    + "{staff.hold_sign(score.legend)} still ringing, {hole_mark} hole, {clash_mark} clash"
+  "Combined melody\n{key}\n\n{staff.draw(rows + under, score.legend, width)}"
+}
+
+fn mark(start: Ticks, sign: Char) -> Symbol { Symbol { start, pitch: Pitch { sign } } }
+
+// The players go by their initials, or by a and b if those wouldn't tell them apart.
+fn player_marks(first: Str, second: Str) -> (Char, Char) {
+  if (initial(first), initial(second)) is (some(a), some(b)) and a != b {
+    (a, b)
+  } else {
+    ('a', 'b')
+  }
+}
+
+fn initial(name: Str) -> Char? {
+  letter = try name.char_list().first()
+  if unicode.is_letter(letter) and unicode.char_width(letter) == 1 { letter } else { none }
+}
+
+// When both players strike, the first player's note goes in the melody's own row.
+fn spelled(step: Step, legend: Legend) -> List<Symbol> {
+  filler: Action = if step.is_sounding { :hold } else { :rest }
+  var action = if (step.first else step.second) is some(pitch) {
+    Action.strike(pitch)
+  } else {
+    filler
+  }
+
+  var symbols = List<Symbol>(), start = step.start
+  for overlines in beats.spell(step.start, step.end) {
+    symbols.push(staff.symbol(start, action, overlines, legend))
+    start += beats.duration(overlines)
+    action = filler
+  }
+
+  symbols
 }
