@@ -1,0 +1,40 @@
+#!/bin/sh
+# Runs a score far longer than any real one through every section, and then the finest rhythm that
+# can be counted.
+set -e
+
+beats=20000
+{
+  printf 'cycle = %s\nnotes = 1 2 3 5 6\nrest = .\nhigh = .\nlow = .\noverline = _\n' "$beats"
+  printf 'pair = polos sangsih\n'
+  awk -v beats="$beats" 'BEGIN {
+    for (beat = 0; beat < beats; beat++) {
+      print "\n         _______\n         _______\npolos:   6 . 2 .\n         ."
+      print "         _______\n         _______\n           .\nsangsih: . 1 3 ."
+      print "jublag:  5"
+    }
+  }'
+} > large.txt
+
+code=0
+"$PROGRAM" --melody --practice polos --practice sangsih --notes --check large.txt > out || code=$?
+test "$code" = 1
+grep -qxF "Check of polos and sangsih: 20,000 holes, 20,000 clashes" out
+test "$(grep '^melody:' out | grep -o '6 1 2 \.' | wc -l)" -eq "$beats"
+test "$(grep -c '^sangsih  1^ ' out)" -eq "$beats"
+
+# The first player leaves only the last 1/2^30 of the beat open.
+awk 'BEGIN {
+  print "cycle = 1\nnotes = 1\nrest = .\noverline = _\npair = a b"
+  for (level = 1; level <= 30; level++) {
+    row = "   "
+    for (sign = 1; sign <= 31; sign++) row = row (sign >= level ? "_" : " ")
+    print row
+  }
+  print "a: 111111111111111111111111111111.\nb: ."
+}' > fine.txt
+
+code=0
+"$PROGRAM" fine.txt > out || code=$?
+test "$code" = 1
+grep -q '^1+1073741823/1073741824  1/1073741824 .* hole' out
