@@ -25,7 +25,7 @@ fn read_line(whole: Str, number: Int) -> Line {
     fail mistake.at(start, "this line has a control character")
   }
 
-  if line.cut('=') is (key, some(value)) and not key.has(':') {
+  if line.cut('=') is (key, some(value)) and is_name(key) and not key.has(':') {
     return :entry(Entry { place: start, key: unicode.trim(key), value: unicode.trim(value) })
   }
 
@@ -34,8 +34,14 @@ fn read_line(whole: Str, number: Int) -> Line {
   }
 
   (label, some(music)) = line.cut(':') else return :stacked(glyphs(line, start))
+  if not is_name(label) { return :stacked(glyphs(line, start)) }
   [name] = unicode.words(label) else fail mistake.at(start, "a part's name must be one word")
   :row(name, glyphs(music, Place { line: number, column: unicode.display_width(label) + 2 }))
+}
+
+// Without this, ". : ." would be a part that's named "." and has a rest.
+fn is_name(text: Str) -> Bool {
+  text.char_list().any(c => unicode.is_letter(c) or c.is_digit())
 }
 
 // A title is kept whole, since it may well be "Study #2".

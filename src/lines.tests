@@ -27,7 +27,9 @@ test described {
   "\u{323}"                  => "1:1: this combining mark isn't on a sign"
   "a:\t1"                    => "1:1: a tab has no fixed width. Line up with spaces"
   "\na b: 1"                 => "2:1: a part's name must be one word"
-  ": 1"                      => "1:1: a part's name must be one word"
+  ": 1"                      => "stacked :@1 1@3"
+  ". : ."                    => "stacked .@1 :@3 .@5"
+  "  =="                     => "stacked =@3 =@4"
   "title = \u{1b}[2J"        => "1:1: this line has a control character"
 }
 

@@ -51,3 +51,6 @@ expect refusal(["   .", "a: 1", "   ."]) == "2:4: this note has dots both above 
 expect refusal(["a: 1{"\u{305}".repeat(31)}"]) == "1:4: this sign has more than 30 overlines"
 expect refusal(["a: 1", "   . 2"]).starts_with(`2:6: the legend has no octave dot or overline "2"`)
 expect refusal(["   .\u{305}", "a: 1"]).starts_with("1:4: a combining mark can only go on a sign")
+
+expect refusal(["a: 1", "b: 2", " . : ."])
+  .starts_with(`3:4: the legend has no octave dot or overline ":"`)
