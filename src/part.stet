@@ -45,13 +45,23 @@ pub fn Part.new(take name: Text, signs: [Written], cycle: Cycle) -> Part {
     every i in 1..signs.size { sounds_right(result.cells[i], result.cells[i - 1].sound) }
   }
 
+  // The cycle repeats, so the last sign comes before the first.
+  claim if succeeds {
+    sounds_right(result.cells[0], result.cells[signs.size - 1].sound)
+  }
+
   total = length(signs)
   if total != cycle { fail Misfit.wrong_length(total) }
 
-  // The cycle repeats, so a hold at its start carries on the sound that it ends with.
-  closing = signs.last_where(sign => sign.action != :hold) else fail Misfit.only_holds
-  var cells = List<Cell>(), start = 0, sound = sound_after(closing.action, none)
-  for written in signs {
+  closing = signs.find_last_where(sign => sign.action != :hold) else fail Misfit.only_holds
+  carried = sound_after(signs[closing].action, none)
+  var cells = List<Cell>(), start = 0, sound = carried
+  for at, written in signs {
+    invariant if at == 0 or at > closing { sound == carried }
+    invariant if at > 0 {
+      sounds_right(cells[0], carried) and cells[at - 1].sound == sound
+    }
+
     end = start + beats.duration(written.overlines)
     sound = sound_after(written.action, sound)
     cells.push(Cell { written, start, end, sound })
