@@ -143,6 +143,13 @@ test "a score that can't be read prints nothing but the reason" with scenarios {
   })
 }
 
+test "a wrong option is refused" with scenarios {
+  with_tool(() => {
+    result = run_command("study.txt {each("--tempo", "--width 0", "--practice")}")
+    expect result.exit_code == 2 and result.stdout == ""
+  })
+}
+
 test "a reader that goes away ends the tool with 141" with scenarios {
   with_tool(() => {
     process = start_command("--notes study.txt")

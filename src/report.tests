@@ -203,3 +203,6 @@ fn melody_row(drawing: Str) -> Text {
 
   kept.join("\n")
 }
+
+expect player_marks("polos", "sangsih") == ('p', 's')
+expect player_marks(each("pemade", "1st", "鉦"), "polos") == ('a', 'b')
