@@ -14,3 +14,21 @@
 5. I'm told of every hole and every unlisted pair of notes, and of none that isn't there.
 6. The combined melody has every note that either player strikes, at its time, and no other.
 7. A practice part says just what I wrote for that player.
+
+## Other rules
+- Time comes from the signs alone. Rows of different parts don't have to line up.
+- Only the pair is checked. The slower part neither fills a hole nor makes a clash.
+- A hold after a rest is more rest. A hold at the start of a part carries on from the end of the cycle. A part with nothing but holds is refused.
+- A hole, or a clash with no new stroke, is one finding. One that runs over the end of the cycle is listed at both ends.
+- A dot can't reach across an overline. So a dot above an overline is a low dot of the note right above it, and is refused if there's none.
+- Only a note takes octave dots, on one side only, and the dots in a stack have to be the same sign.
+- An overline with no sign under it is refused, and so are a gong mark in the pair's parts, a tab in the music, and a control character.
+- The same sign may serve in a row and above or below it, but can't have two meanings in a row, or be both a dot and an overline. `:`, `=` and `#` can't be signs.
+- Legend lines may stand anywhere, and only `together` may be repeated. A `#` in the title is part of the title.
+- A sign may have up to 30 overlines, and a cycle up to 2^32 beats, so that every time can be counted exactly. More is refused.
+- Reading stops at the first mistake, and nothing else is printed.
+- Music is printed with the legend's first sign for each meaning, or with combining marks where it has none. If it has no hold, the melody uses `-`, or `=` if that's taken.
+- A hold in the melody means that nobody strikes and some note still rings, which needn't be the last one struck.
+- In the melody the players go by their initials, or by a and b if those wouldn't tell them apart.
+- A practice part is drawn above all the parts that aren't in the pair, and without the partner's.
+- Lines of music are 80 columns wide unless `--width` says otherwise. A beat is never split, even if it's wider than that.
