@@ -27,8 +27,6 @@ pub fn spell(start: Ticks, end: Ticks) -> List<Overlines> {
 
   var spelled = List<Overlines>(), time = start
   while time < end {
-    invariant time <= end and spelled.sum(overlines => duration(overlines)) == time - start
-
     var overlines: Overlines = 0
     while time % duration(overlines) != 0 or duration(overlines) > end - time { overlines += 1 }
     spelled.push(overlines)

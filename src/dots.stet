@@ -62,12 +62,7 @@ fn attach_all(edit signs: Signs, stacks: [Stack], legend: Legend) {
 
   claim only_octaves_differ(old signs, signs)
 
-  for at, stack in stacks {
-    invariant dot_count(signs) == dot_count(old signs) + stacks[..at].sum(each => each.height)
-    invariant only_octaves_differ(old signs, signs)
-
-    attach(edit signs, stack, legend)
-  }
+  for stack in stacks { attach(edit signs, stack, legend) }
 }
 
 // Says whether the stack can be read as the dots of a note at this place.

@@ -82,6 +82,7 @@ fn in_spans(spans: [Span], together: [Chord]) -> List<Finding> {
       finding.start < finding.end and any done in spans[..at] { done.end == finding.end }
     }
 
+    // Lengthening the last finding can't make it wrong about a span that's already done.
     invariant every done in spans[..at] { is_reported(done, found, together) }
 
     trouble = judge(span.first.sound, span.second.sound, together) else continue

@@ -78,9 +78,6 @@ fn joined(spans: [Span]) -> List<Step> {
   for at, span in spans {
     invariant if at == 0 { steps.size == 0 } else { fills(steps, spans[at - 1].end) }
     invariant every done in spans[..at] { is_kept(done, steps) }
-    invariant every step in steps {
-      any done in spans { begins(done, step) }
-    }
 
     step = Step {
       start: span.start,

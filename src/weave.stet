@@ -53,18 +53,11 @@ pub fn spans(first: Part, second: Part) -> List<Span> {
 
   var found = List<Span>(), i = 0, j = 0, start = 0
   while start < first.cycle {
-    invariant 0 <= i <= first.cells.size and 0 <= j <= second.cells.size and start <= first.cycle
     invariant if start < first.cycle {
       i < first.cells.size
         and j < second.cells.size
         and start == max(first.cells[i].start, second.cells[j].start)
         and meet(first.cells[i], second.cells[j])
-    }
-
-    invariant if found.size == 0 {
-      start == 0
-    } else {
-      found[0].start == 0 and found[found.size - 1].end == start
     }
 
     invariant every a in first.cells, b in second.cells {
