@@ -49,6 +49,8 @@ expect refusal(["a: -"]) == "1:1: a has nothing but holds"
 expect refusal(["a: 1", "b: G"]) == "2:4: a gong mark can't be in a part of the pair"
 expect refusal(["   .", "a: 1", "   ."]) == "2:4: this note has dots both above and below it"
 expect refusal(["a: 1{"\u{305}".repeat(31)}"]) == "1:4: this sign has more than 30 overlines"
+expect refusal(["     _", "a: 1 |", "b: ."]) == "1:6: this overline has no sign under it"
+expect refusal(["a: 1 |\u{305}", "b: ."]).starts_with("1:6: a bar line takes no time")
 expect refusal(["a: 1", "   . 2"]).starts_with(`2:6: the legend has no octave dot or overline "2"`)
 expect refusal(["   .\u{305}", "a: 1"]).starts_with("1:4: a combining mark can only go on a sign")
 

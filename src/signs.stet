@@ -53,5 +53,9 @@ fn read_sign(glyph: Glyph, legend: Legend) -> Sign {
     fail mistake.at(glyph.place, "only a note can have an octave dot")
   }
 
+  if meaning == :bar and sign.overlines > 0 {
+    fail mistake.at(glyph.place, "a bar line takes no time, so it can't have an overline")
+  }
+
   sign
 }

@@ -16,3 +16,10 @@ test gathered {
 
 expect gathered("a: {each(".", "-", "G", "|")}{each("\u{307}", "\u{323}")}")
   == "1:4: only a note can have an octave dot"
+
+test "a combining overline on a bar line is refused, even between two that are on notes" {
+  mark = each("\u{305}", "\u{304}", "\u{33f}")
+  refusal = "a bar line takes no time, so it can't have an overline"
+  expect gathered("a: 1 |{mark} 2") == "1:6: {refusal}"
+  expect gathered("a: 1{mark}|{mark}2{mark}") == "1:5: {refusal}"
+}
