@@ -1,5 +1,6 @@
 // Types out generated music, and compares what's printed with a plain model that steps through the
 // cycle in eighths of a beat. The model calls nothing of the program's.
+import ./drawings { Drawn, Marks }
 import ./samples
 
 // 0 is a rest and 1 a hold. 2 to 6 are the note 1, from two octaves down to two up, and 7 is a 5.
@@ -79,6 +80,25 @@ fn sounding(slots: [Int], at: Int) -> Int {
   slots[back]
 }
 
+// Returns "hole", or the two notes that clash in this eighth.
+fn trouble_at(first: [Int], second: [Int], at: Int, chords: Chords) -> Text? {
+  (x, y) = (sounding(first, at), sounding(second, at))
+  if x == 0 and y == 0 { return "hole" }
+  is_listed = chords.any(((p, q)) => (p == x and q == y) or (p == y and q == x))
+  if x == 0 or y == 0 or is_listed { none } else { "{names[x]}+{names[y]}" }
+}
+
+// Leaves out trouble that only carries on from the eighth before, with no new stroke.
+fn new_trouble(first: [Int], second: [Int], at: Int, chords: Chords) -> Text? {
+  trouble = trouble_at(first, second, at, chords)
+  is_struck = first[at] > 1 or second[at] > 1
+  if at == 0 or is_struck or trouble_at(first, second, at - 1, chords) != trouble {
+    trouble
+  } else {
+    none
+  }
+}
+
 const ticks_per_eighth = beats.ticks_per_beat / 8
 
 fn described(part: Part) -> List<Text> {
@@ -137,16 +157,12 @@ test "the findings agree with the model in every eighth" (
 ) {
   (first, second) = padded(a, b, last)
   findings = interlock.findings(typed_score(first, second, is_stacked: true, chords))
-  for at in 0..eighths(first) {
-    x = sounding(played(first), at)
-    y = sounding(played(second), at)
-    is_listed = chords.any(((p, q)) => (p == x and q == y) or (p == y and q == x))
-    expected: List<Text> = if x == 0 and y == 0 {
-      ["hole"]
-    } else if x == 0 or y == 0 or is_listed {
-      []
+  (x, y) = (played(first), played(second))
+  for at in 0..x.size {
+    expected: List<Text> = if trouble_at(x, y, at, chords) is some(trouble) {
+      [trouble]
     } else {
-      ["{names[x]}+{names[y]}"]
+      []
     }
 
     now = findings.filter(finding => finding.start <= at * ticks_per_eighth < finding.end)
@@ -156,52 +172,72 @@ test "the findings agree with the model in every eighth" (
   }
 }
 
-test "the melody that's drawn agrees with the model in every eighth" (
+const marks = Marks { high: ".", low: ".", overline: "_" }
+
+// Says what the melody has in each eighth: a note where it's struck, and else "ringing" or
+// "silent".
+fn heard(melody: [Drawn]) -> List<Text> {
+  melody.flat_map(sign => List.filled_by(8 >> sign.halvings, i => {
+    if sign.name == "." {
+      "silent"
+    } else if sign.name == "-" or i > 0 {
+      "ringing"
+    } else {
+      sign.name
+    }
+  }))
+}
+
+test "every row of the melody that's drawn agrees with the model" (
   a: Music,
   b: Music,
   last: Kind,
+  chords: Chords,
   width: PageWidth,
 ) {
   (first, second) = padded(a, b, last)
-  piece = typed_score(first, second, is_stacked: true)
-  drawing = melody_row(combined_melody(piece, interlock.findings(piece), width))
-  again = samples.score_of("{eighths(first)}/8", [
-    drawing,
-    "",
-    typed_out("a", first, is_stacked: false),
-    typed_out("b", second, is_stacked: false),
-  ])
+  piece = typed_score(first, second, is_stacked: true, chords)
+  drawing = combined_melody(piece, interlock.findings(piece), width)
+  rows = drawings.read(drawing, ["melody:", "with", "player", "check"], marks)
 
   (x, y) = (played(first), played(second))
-  for at in 0..x.size {
-    time = at * ticks_per_eighth
-    cell = again.others[0].cells.last_where(each => each.start <= time) else panic("no first sign")
-    struck = if cell.start == time and cell.written.action is :strike(pitch) {
-      pitch.text()
-    } else {
-      ""
+  var melody = List<Text>(), partner = List<Drawn>(), players = List<Drawn>(), check = List<Drawn>()
+  for start in 0..x.size {
+    (p, q) = (x[start], y[start])
+    is_silent = sounding(x, start) == 0 and sounding(y, start) == 0
+    melody.push(
+      if p > 1 {
+        names[p]
+      } else if q > 1 {
+        names[q]
+      } else if is_silent {
+        "silent"
+      } else {
+        "ringing"
+      }
+    )
+
+    if p > 1 and q > 1 and p != q { partner.push(Drawn { start, name: names[q] }) }
+    if p > 1 or q > 1 {
+      players.push(Drawn { start, name: if q <= 1 { "a" } else if p <= 1 { "b" } else { "+" } })
     }
 
-    expect struck == if x[at] > 1 { names[x[at]] } else if y[at] > 1 { names[y[at]] } else { "" }
-    expect (cell.sound is none) == (sounding(x, at) == 0 and sounding(y, at) == 0)
+    if new_trouble(x, y, start, chords) is some(trouble) {
+      check.push(Drawn { start, name: if trouble == "hole" { "?" } else { "!" } })
+    }
   }
+
+  expect heard(rows["melody:"]) == melody
+  expect rows["with"] == partner
+  expect rows["player"] == players
+  expect rows["check"] == check
 }
 
-// Keeps the melody's own row and the signs that are stacked on it, from each line of music.
-fn melody_row(drawing: Str) -> Text {
-  var kept = List<Text>(), is_melody = false
-  for line in drawing.lines() {
-    if line.starts_with("beat") {
-      is_melody = true
-      kept.push("")
-    } else if is_melody and (line.starts_with(" ") or line.starts_with("melody:")) {
-      kept.push(line)
-    } else {
-      is_melody = false
-    }
-  }
-
-  kept.join("\n")
+test "the partner's note is drawn in its own octave, even if only the octave differs" {
+  piece = samples.score_of("3", ["a: 1 1 1\u{323}", "b: 1\u{323} 1 1"])
+  drawing = combined_melody(piece, [], 80)
+  expect drawings.read(drawing, ["melody:", "with", "player"], marks)["with"]
+    == [Drawn { start: 0, name: "1v" }, Drawn { start: 16, name: "1" }]
 }
 
 expect player_marks("polos", "sangsih") == ('p', 's')
