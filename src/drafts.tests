@@ -19,24 +19,83 @@ pub data Draft {
   others: Others,
   last: PairKind,
   chords: Chords,
+  style: Style,
+}
+
+// The legend's signs, as places in the lists below, and which of them the composer types.
+data Style {
+  high: Choice,
+  low: Choice,
+  overline: Choice,
+  rest_and_hold: Choice,
   is_stacked: Bool,
+  is_spaced: Bool,
+  types_last_sign: Bool,
+}
+
+type Choice = Int where 0 <= it <= 4
+
+// The signs for each meaning. An empty text means that the legend gives none.
+const highs: List<Text> = [".", "'", ". '", "o .", ""]
+const lows: List<Text> = [",", ".", ". ,", "' o", ""]
+const overlines: List<Text> = ["_", "-", "~ _", "_ ~", ""]
+
+const rests_and_holds: List<(Text, Text)> = [
+  (".", "-"),
+  ("0 .", "~ -"),
+  ("-", "."),
+  (".", ""),
+  ("-", ""),
+]
+
+pub data Spelling { high: Text?, low: Text?, overline: Text?, rest: Text, hold: Text? }
+
+fn Style.spelling(self, pick: fn(List<Text>) -> Text?) -> Spelling {
+  (rests, holds) = rests_and_holds[@rest_and_hold]
+  [high, low, overline, rest, hold] = [
+    highs[@high],
+    lows[@low],
+    overlines[@overline],
+    rests,
+    holds,
+  ].map(signs => pick(signs.words().map(sign => "{sign}"))) else panic("there are five")
+  Spelling { high, low, overline, rest: rest else panic("each legend has a rest"), hold }
+}
+
+// Returns the legend's first sign for each meaning, which is what music has to be printed with.
+pub fn Draft.printed_signs(self) -> Spelling { @style.spelling(signs => signs.first()) }
+
+fn Draft.typed_signs(self) -> Spelling {
+  signs = if @style.types_last_sign { @style.spelling(all => all.last()) } else { @printed_signs() }
+  if @style.is_stacked {
+    signs
+  } else {
+    Spelling { ..signs, high: none, low: none, overline: none }
+  }
 }
 
 pub data Voice { name: Text, music: List<Typed> }
 
 const part_names: List<Text> = ["a", "b", "jublag", "gong", "c", "kempli"]
-const chars: List<Text> = [".", "-", "1", "1", "1", "1", "1", "5", "G", "P"]
 const octaves: List<Int> = [0, 0, -2, -1, 0, 1, 2, 0, 0, 0]
 pub const names: List<Text> = [".", "-", "1vv", "1v", "1", "1^", "1^^", "5", "G", "P"]
 
 pub fn eighths(music: [Typed]) -> Int { music.sum(each => 8 >> each.halvings) }
 
 // Returns the pair, and then the other parts. All are padded to one length, and end with `last`, so
-// that none is all holds.
+// that none is all holds. If the legend has no hold, a rest takes the place of each.
 pub fn Draft.voices(self) -> List<Voice> {
   pair =
     [@a, @b].map(music => music.map(each => Typed { kind: each.kind, halvings: each.halvings }))
-  all = pair + @others.map(music => music.map(each => each))
+  has_hold = @printed_signs().hold is not none
+  all = (pair + @others.map(music => music.map(each => each))).map(music => {
+    music.map(each => if each.kind == 1 and not has_hold {
+      Typed { ..each, kind: 0 }
+    } else {
+      each
+    })
+  })
+
   total = (all.map(music => eighths(music)).max() else 0) + 1
   filler = Typed { kind: if @last == 1 { 0 } else { @last }, halvings: 3 }
   List.filled_by(all.size, at => {
@@ -51,41 +110,53 @@ pub fn Draft.legend(self) -> Text {
     pair = a b
     notes = 1 5
     gongs = G P
-    rest = .
-    hold = -
-    high = . '
-    low = . ,
-    overline = _
+    rest = {rests_and_holds[@style.rest_and_hold].0}
+    hold = {rests_and_holds[@style.rest_and_hold].1}
+    high = {highs[@style.high]}
+    low = {lows[@style.low]}
+    overline = {overlines[@style.overline]}
     together = {listed.join(" ")}
     """
 }
 
 pub fn Draft.text(self) -> Text {
-  rows = @voices().map(voice => typed_out(voice.name, voice.music, @is_stacked))
+  gap = if @style.is_spaced { " " } else { "" }
+  rows = @voices().map(voice => typed_out(voice.name, voice.music, @typed_signs(), gap))
   "{rows.join("\n\n")}\n{@legend()}"
 }
 
-fn typed_out(name: Str, music: [Typed], is_stacked: Bool) -> Text {
-  if not is_stacked {
-    return "{name}: "
-      + music
-        .map(each => {
-          octave = octaves[each.kind]
-          dots = (if octave > 0 { "\u{307}" } else { "\u{323}" }).repeat(octave.abs())
-          "{chars[each.kind]}{dots}{"\u{305}".repeat(each.halvings)}"
-        })
-        .join("")
+// Writes a sign as 1^ or 6v. Without a hold of its own, a legend gets "-", or "=" if that's taken.
+pub fn Spelling.name(self, kind: Kind) -> Text {
+  match kind {
+    0 => @rest
+    1 => @hold else if @rest == "-" { "=" } else { "-" }
+    else => names[kind]
   }
+}
+
+// Uses combining marks for whatever has no sign to stack.
+fn typed_out(name: Str, music: [Typed], signs: Spelling, gap: Str) -> Text {
+  heads = music.map(each => {
+    octave = octaves[each.kind]
+    var head = "{signs.name(each.kind)[..1]}"
+    if signs.high is none { head.add("\u{307}".repeat(max(octave, 0))) }
+    if signs.low is none { head.add("\u{323}".repeat(max(-octave, 0))) }
+    if signs.overline is none { head.add("\u{305}".repeat(each.halvings)) }
+    head
+  })
 
   var rows = List<Text>()
-  for level in 0..3 { rows.push(layer(music, "_", each => each.halvings > level)) }
-  for level in reverse 0..2 {
-    rows.push(layer(music, ".", each => octaves[each.kind] > level))
+  for level in 0..3 {
+    rows.push(layer(music, gap, signs.overline, each => each.halvings > level))
   }
 
-  rows.push("{name}:".pad_end(margin) + music.map(each => chars[each.kind]).join(" "))
+  for level in reverse 0..2 {
+    rows.push(layer(music, gap, signs.high, each => octaves[each.kind] > level))
+  }
+
+  rows.push("{name}:".pad_end(margin) + heads.join(gap))
   for level in 0..2 {
-    rows.push(layer(music, ".", each => octaves[each.kind] < -level))
+    rows.push(layer(music, gap, signs.low, each => octaves[each.kind] < -level))
   }
 
   rows.filter(row => not row.is_blank()).join("\n")
@@ -93,6 +164,7 @@ fn typed_out(name: Str, music: [Typed], is_stacked: Bool) -> Text {
 
 const margin = 8
 
-fn layer(music: [Typed], sign: Str, has_it: fn(Typed) -> Bool) -> Text {
-  " ".repeat(margin) + music.map(each => if has_it(each) { "{sign}" } else { " " }).join(" ")
+fn layer(music: [Typed], gap: Str, sign: Text?, has_it: fn(Typed) -> Bool) -> Text {
+  mark = sign else return ""
+  " ".repeat(margin) + music.map(each => if has_it(each) { mark } else { " " }).join(gap)
 }

@@ -1,6 +1,6 @@
 // Types out generated music, and compares what's printed with a plain model that steps through the
 // cycle in eighths of a beat. The model calls nothing of the program's.
-import ./drafts { Draft, Typed, Voice, names }
+import ./drafts { Draft, Spelling, Typed, Voice, names }
 import ./drawings { Drawn, Marks }
 import ./samples
 
@@ -62,10 +62,10 @@ fn expected_part(voice: Voice) -> Text {
   "{voice.name}: {voice.music.map(each => "{names[each.kind]} {8 >> each.halvings}").join(", ")}"
 }
 
-fn expected_row(voice: Voice) -> List<Drawn> {
+fn expected_row(voice: Voice, signs: Spelling) -> List<Drawn> {
   var row = List<Drawn>(), start = 0
   for each in voice.music {
-    row.push(Drawn { start, name: names[each.kind], halvings: each.halvings })
+    row.push(Drawn { start, name: signs.name(each.kind), halvings: each.halvings })
     start += 8 >> each.halvings
   }
 
@@ -74,7 +74,9 @@ fn expected_row(voice: Voice) -> List<Drawn> {
 
 fn labels(voices: [Voice]) -> List<Text> { voices.map(voice => "{voice.name}:") }
 
-const marks = Marks { high: ".", low: ".", overline: "_" }
+fn marks(signs: Spelling) -> Marks {
+  Marks { high: signs.high, low: signs.low, overline: signs.overline }
+}
 
 // Turns a drawing back into a score's lines, by taking out the heading and the beat numbers.
 fn as_music(drawing: Str) -> List<Text> {
@@ -113,10 +115,12 @@ test "each practice part is drawn as it was typed, above all the parts that aren
 ) {
   piece = score.read(draft.text())
   voices = draft.voices()
+  signs = draft.printed_signs()
   for voice in voices {
     shown = [voice] + voices[2..].filter(other => other != voice)
     drawing = practice(piece, piece.part(voice.name), width)
-    expect drawings.read(drawing, labels(shown), marks).values() == shown.map(expected_row)
+    expect drawings.read(drawing, labels(shown), marks(signs)).values()
+      == shown.map(each => expected_row(each, signs))
   }
 }
 
@@ -138,11 +142,11 @@ const melody_labels: List<Text> = ["melody:", "with", "player", "check"]
 
 // Says what the melody has in each eighth: a note where it's struck, and else "ringing" or
 // "silent".
-fn heard(melody: [Drawn]) -> List<Text> {
+fn heard(melody: [Drawn], signs: Spelling) -> List<Text> {
   melody.flat_map(sign => List.filled_by(8 >> sign.halvings, i => {
-    if sign.name == "." {
+    if sign.name == signs.name(0) {
       "silent"
-    } else if sign.name == "-" or i > 0 {
+    } else if sign.name == signs.name(1) or i > 0 {
       "ringing"
     } else {
       sign.name
@@ -154,8 +158,9 @@ test "every row of the melody that's drawn agrees with the model" (draft: Draft,
   piece = score.read(draft.text())
   voices = draft.voices()
   drawing = combined_melody(piece, interlock.findings(piece), width)
-  rows = drawings.read(drawing, melody_labels + labels(voices[2..]), marks)
-  expect rows.values()[melody_labels.size..] == voices[2..].map(expected_row)
+  signs = draft.printed_signs()
+  rows = drawings.read(drawing, melody_labels + labels(voices[2..]), marks(signs))
+  expect rows.values()[melody_labels.size..] == voices[2..].map(each => expected_row(each, signs))
 
   (x, y) = (played(voices[0].music), played(voices[1].music))
   var melody = List<Text>(), partner = List<Drawn>(), players = List<Drawn>(), check = List<Drawn>()
@@ -184,7 +189,7 @@ test "every row of the melody that's drawn agrees with the model" (draft: Draft,
     }
   }
 
-  expect heard(rows["melody:"]) == melody
+  expect heard(rows["melody:"], signs) == melody
   expect rows["with"] == partner
   expect rows["player"] == players
   expect rows["check"] == check
@@ -193,7 +198,7 @@ test "every row of the melody that's drawn agrees with the model" (draft: Draft,
 test "the partner's note is drawn in its own octave, even if only the octave differs" {
   piece = samples.score_of("3", ["a: 1 1 1\u{323}", "b: 1\u{323} 1 1"])
   drawing = combined_melody(piece, [], 80)
-  expect drawings.read(drawing, melody_labels, marks)["with"]
+  expect drawings.read(drawing, melody_labels, Marks { high: ".", low: ".", overline: "_" })["with"]
     == [Drawn { start: 0, name: "1v" }, Drawn { start: 16, name: "1" }]
 }
 

@@ -37,6 +37,12 @@ test "a blank line keeps a dot away from the row that it doesn't belong to" {
     == ["beat 1   2", "a:   1", "", "     .", "a:   1", "a:   1", "     .", "", "a:   1"]
 }
 
+test "high and low dots are each drawn with their own first sign" {
+  legend = Legend { ..two_beats(), high: "'.".char_list(), low: ",.".char_list() }
+  rows = [Row { label: "a:", symbols: [note(0, '1', 1), note(beat, '6', -1)] }]
+  expect drawn(rows, legend) == ["beat 1   2", "     '", "a:   1   6", "         ,"]
+}
+
 test "a legend with no signs to stack gets combining marks" {
   legend = Legend { ..two_beats(), high: [], low: [], overline: [] }
   rows = [Row { label: "a:", symbols: [note(0, '1', 1, 1), note(beat, '6', -1)] }]
