@@ -20,6 +20,7 @@ pub data Draft {
   last: PairKind,
   chords: Chords,
   style: Style,
+  layout: Layout,
 }
 
 // The legend's signs, as places in the lists below, and which of them the composer types.
@@ -29,10 +30,13 @@ data Style {
   overline: Choice,
   rest_and_hold: Choice,
   is_stacked: Bool,
-  is_spaced: Bool,
   types_last_sign: Bool,
 }
 
+// A part is typed as one row, or in rows of `row_size` signs that take turns with the other parts'.
+data Layout { row_size: RowSize?, is_spaced: Bool, has_bars: Bool, is_pair_last: Bool }
+
+type RowSize = Int where 2 <= it <= 9
 type Choice = Int where 0 <= it <= 4
 
 // The signs for each meaning. An empty text means that the legend gives none.
@@ -110,6 +114,7 @@ pub fn Draft.legend(self) -> Text {
     pair = a b
     notes = 1 5
     gongs = G P
+    bar = |
     rest = {rests_and_holds[@style.rest_and_hold].0}
     hold = {rests_and_holds[@style.rest_and_hold].1}
     high = {highs[@style.high]}
@@ -119,11 +124,38 @@ pub fn Draft.legend(self) -> Text {
     """
 }
 
-pub fn Draft.text(self) -> Text {
-  gap = if @style.is_spaced { " " } else { "" }
-  rows = @voices().map(voice => typed_out(voice.name, voice.music, @typed_signs(), gap))
-  "{rows.join("\n\n")}\n{@legend()}"
+// `places` has the line and column of each of a part's signs, by the part's name.
+pub data Page { text: Text, places: Map<Text, List<Text>> }
+
+pub fn Draft.page(self) -> Page {
+  var voices = @voices()
+  if @layout.is_pair_last { voices = voices[2..] + [voices[1], voices[0]] }
+
+  longest = voices.map(voice => voice.music.size).max() else 0
+  row_size = @layout.row_size else longest
+  gap = if not @layout.is_spaced { "" } else if @layout.has_bars { " | " } else { " " }
+  var lines = List<Text>(), places = Map<Text, List<Text>>()
+  for from in 0..longest by row_size {
+    for voice in voices {
+      if from >= voice.music.size { continue }
+      music = voice.music[from..].first_items(row_size)
+      for line in typed_out(voice.name, music, @typed_signs(), gap) {
+        lines.push(line)
+        if line.starts_with(" ") { continue }
+        for at in 0..music.size {
+          column = margin + at * (1 + gap.size) + 1
+          places.get_or_insert(voice.name, []).push("{lines.size}:{column}")
+        }
+      }
+
+      lines.push("")
+    }
+  }
+
+  Page { text: "{lines.join("\n")}\n{@legend()}", places }
 }
+
+pub fn Draft.text(self) -> Text { @page().text }
 
 // Writes a sign as 1^ or 6v. Without a hold of its own, a legend gets "-", or "=" if that's taken.
 pub fn Spelling.name(self, kind: Kind) -> Text {
@@ -135,7 +167,7 @@ pub fn Spelling.name(self, kind: Kind) -> Text {
 }
 
 // Uses combining marks for whatever has no sign to stack.
-fn typed_out(name: Str, music: [Typed], signs: Spelling, gap: Str) -> Text {
+fn typed_out(name: Str, music: [Typed], signs: Spelling, gap: Str) -> List<Text> {
   heads = music.map(each => {
     octave = octaves[each.kind]
     var head = "{signs.name(each.kind)[..1]}"
@@ -159,12 +191,13 @@ fn typed_out(name: Str, music: [Typed], signs: Spelling, gap: Str) -> Text {
     rows.push(layer(music, gap, signs.low, each => octaves[each.kind] < -level))
   }
 
-  rows.filter(row => not row.is_blank()).join("\n")
+  rows.filter(row => not row.is_blank())
 }
 
 const margin = 8
 
 fn layer(music: [Typed], gap: Str, sign: Text?, has_it: fn(Typed) -> Bool) -> Text {
   mark = sign else return ""
-  " ".repeat(margin) + music.map(each => if has_it(each) { mark } else { " " }).join(gap)
+  " ".repeat(margin)
+    + music.map(each => if has_it(each) { mark } else { " " }).join(" ".repeat(gap.size))
 }

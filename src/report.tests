@@ -1,6 +1,6 @@
 // Types out generated music, and compares what's printed with a plain model that steps through the
 // cycle in eighths of a beat. The model calls nothing of the program's.
-import ./drafts { Draft, Spelling, Typed, Voice, names }
+import ./drafts { Draft, Page, Spelling, Typed, Voice, names }
 import ./drawings { Drawn, Marks }
 import ./samples
 
@@ -163,7 +163,10 @@ test "every row of the melody that's drawn agrees with the model" (draft: Draft,
   expect rows.values()[melody_labels.size..] == voices[2..].map(each => expected_row(each, signs))
 
   (x, y) = (played(voices[0].music), played(voices[1].music))
-  var melody = List<Text>(), partner = List<Drawn>(), players = List<Drawn>(), check = List<Drawn>()
+  var melody = List<Text>()
+  var partner = List<Drawn>()
+  var players = List<Drawn>()
+  var troubles = List<Drawn>()
   for start in 0..x.size {
     (p, q) = (x[start], y[start])
     is_silent = sounding(x, start) == 0 and sounding(y, start) == 0
@@ -185,14 +188,80 @@ test "every row of the melody that's drawn agrees with the model" (draft: Draft,
     }
 
     if new_trouble(x, y, start, draft) is some(trouble) {
-      check.push(Drawn { start, name: if trouble == "hole" { "?" } else { "!" } })
+      troubles.push(Drawn { start, name: if trouble == "hole" { "?" } else { "!" } })
     }
   }
 
   expect heard(rows["melody:"], signs) == melody
   expect rows["with"] == partner
   expect rows["player"] == players
-  expect rows["check"] == check
+  expect rows["check"] == troubles
+}
+
+// Returns a table's lines, with one space between their words.
+fn table_lines(section: Str) -> List<Text> {
+  section.lines().map(line => line.words().list().join(" "))
+}
+
+const eighth_names: List<Text> = ["", "1/8", "1/4", "3/8", "1/2", "5/8", "3/4", "7/8"]
+
+fn in_beats(eighths: Int) -> Text {
+  whole = if eighths < 8 { "" } else { "{eighths / 8}" }
+  [whole, eighth_names[eighths % 8]].filter(each => each != "").join("+")
+}
+
+// Returns where the sign that's under way in this eighth was typed.
+fn typed_at(page: Page, voice: Voice, at: Int) -> Text {
+  begun = List.filled_by(voice.music.size, count => drafts.eighths(voice.music[..count]))
+  page.places[voice.name][begun.count(start => start <= at) - 1]
+}
+
+test "the check that's printed agrees with the model" (draft: Draft) {
+  (page, voices) = (draft.page(), draft.voices())
+  (x, y) = (played(voices[0].music), played(voices[1].music))
+  var rows = List<Text>(), holes = 0
+  for start in 0..x.size {
+    trouble = new_trouble(x, y, start, draft) else continue
+    var end = start + 1
+    while end < x.size
+        and trouble_at(x, y, end, draft) == trouble
+        and new_trouble(x, y, end, draft) is none {
+      end += 1
+    }
+
+    if trouble == "hole" { holes += 1 }
+    what = if trouble == "hole" {
+      "hole: neither player sounds"
+    } else {
+      "clash: {trouble} isn't on your list"
+    }
+
+    places = voices[..2].map(voice => typed_at(page, voice, start)).join(" ")
+    rows.push("{in_beats(start + 8)} {in_beats(end - start)} {places} {what}")
+  }
+
+  piece = score.read(page.text)
+  printed = table_lines(check(piece, interlock.findings(piece)))
+  counts = "{holes.with_noun("hole", "holes")}, {(rows.size - holes).with_noun("clash", "clashes")}"
+  expect printed[0] == "Check of a and b: {counts}"
+  expect printed[min(3, printed.size)..] == rows
+}
+
+test "the list of timed notes agrees with the model" (draft: Draft) {
+  page = draft.page()
+  var rows = List<Text>()
+  for voice in draft.voices() {
+    slots = played(voice.music)
+    for start, kind in slots {
+      if kind <= 1 { continue }
+      var length = 1
+      while slots[(start + length) % slots.size] == 1 { length += 1 }
+      time = "{in_beats(start + 8)} {in_beats(length)}"
+      rows.push("{voice.name} {names[kind]} {time} {typed_at(page, voice, start)}")
+    }
+  }
+
+  expect table_lines(timed_notes(score.read(page.text)))[3..] == rows
 }
 
 test "the partner's note is drawn in its own octave, even if only the octave differs" {
