@@ -1,6 +1,6 @@
 // The single melody that the pair makes together.
 import ./beats { Ticks }
-import ./part { Part }
+import ./part { Cell, Part }
 import ./pitch { Pitch }
 import ./score { Score }
 import ./weave { Span }
@@ -41,7 +41,24 @@ pub fn combine(score: Score) -> List<Step> {
     if step.second is some(pitch) { strikes(score.second, step.start, pitch) }
   }
 
+  // At every instant, it rests if both players are silent, and otherwise some note rings.
+  claim every a in score.first.cells, b in score.second.cells, step in result {
+    if is_during_both(step, a, b) {
+      step.is_sounding == (a.sound is not none or b.sound is not none)
+    }
+  }
+
+  // So no note is struck only to be taken for a silence.
+  claim every step in result {
+    if step.is_struck() { step.is_sounding }
+  }
+
   joined(weave.spans(score.first, score.second))
+}
+
+// Says whether there's an instant that's in the step and in both signs.
+spec fn is_during_both(step: Step, a: Cell, b: Cell) -> Bool {
+  max(step.start, max(a.start, b.start)) < min(step.end, min(a.end, b.end))
 }
 
 spec fn fills(steps: [Step], end: Int) -> Bool {
@@ -56,6 +73,18 @@ spec fn begins(span: Span, step: Step) -> Bool {
   step.start == span.start
     and step.first == span.struck(span.first)
     and step.second == span.struck(span.second)
+    and step.is_sounding == sounds(span)
+}
+
+spec fn sounds(span: Span) -> Bool {
+  span.first.sound is not none or span.second.sound is not none
+}
+
+// Each step that shares any time with the span sounds just if the span does.
+spec fn is_heard(span: Span, steps: [Step]) -> Bool {
+  every step in steps {
+    if step.start < span.end and span.start < step.end { step.is_sounding == sounds(span) }
+  }
 }
 
 spec fn is_kept(span: Span, steps: [Step]) -> Bool {
@@ -68,8 +97,9 @@ fn joined(spans: [Span]) -> List<Step> {
   proved require spans.size > 0 and spans[0].start == 0
   proved require every span in spans { span.start < span.end }
   proved require every k in 1..spans.size { spans[k - 1].end == spans[k].start }
+  proved require every k in 0..spans.size, l in k + 1..spans.size { spans[k].end <= spans[l].start }
   claim fills(result, spans[spans.size - 1].end)
-  claim every span in spans { is_kept(span, result) }
+  claim every span in spans { is_kept(span, result) and is_heard(span, result) }
   claim every step in result {
     any span in spans { begins(span, step) }
   }
@@ -78,6 +108,8 @@ fn joined(spans: [Span]) -> List<Step> {
   for at, span in spans {
     invariant if at == 0 { steps.size == 0 } else { fills(steps, spans[at - 1].end) }
     invariant every done in spans[..at] { is_kept(done, steps) }
+    invariant every done in spans[..at] { is_heard(done, steps) }
+    invariant every each in steps { each.end <= spans[at - 1].end }
 
     step = Step {
       start: span.start,

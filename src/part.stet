@@ -18,6 +18,9 @@ pub type Part { pub readonly name: Text, pub readonly cycle: Cycle, pub readonly
   claim every cell in @cells { cell.start < cell.end }
   claim every i in 0..@cells.size, j in i + 1..@cells.size { @cells[i].end <= @cells[j].start }
 
+  // A note sounds when it's struck, and a rest is silent.
+  claim every cell in @cells { cell.written.action == :hold or sounds_right(cell, none) }
+
 pub type Misfit = wrong_length(Ticks) | only_holds
 
 pub fn length(signs: [Written]) -> Ticks { signs.sum(sign => beats.duration(sign.overlines)) }
