@@ -35,6 +35,7 @@ spec fn sounds_right(cell: Cell, before: Pitch?) -> Bool {
 
 pub fn Part.new(take name: Text, signs: [Written], cycle: Cycle) -> Part {
   claim succeeds == (length(signs) == cycle and signs.any(sign => sign.action != :hold))
+  claim if succeeds { result.name == old name }
   claim if succeeds { result.cycle == cycle and result.cells.size == signs.size }
 
   // Each sign is kept, in order, and lasts a beat that's halved once for each overline.

@@ -1,8 +1,8 @@
 // Reads a whole score, from its text to timed parts.
 import ./beats { Overlines }
 import ./dots
-import ./legend { Legend }
-import ./lines { Line }
+import ./legend { Entry, Legend }
+import ./lines { Glyph, Line }
 import ./mistake { Mistake, Place }
 import ./overlines
 import ./part { Action, Part, Written }
@@ -34,19 +34,119 @@ pub fn Score.part(self, name: Str) -> Part {
 data Row { name: Text, line: Int, signs: List<Written> }
 
 pub fn read(input: [u8]) -> Score {
+  claim if succeeds {
+    lines.read(input) returns page
+      and legend.read(entries(page)) returns key
+      and gather(page, key) returns gathered
+      and result.legend == key
+      and has_the_parts(result, page)
+      and every each in [result.first, result.second] + result.others {
+        is_as_typed(written(each), typed_places(page, each.name, gathered), gathered)
+      }
+  }
+
   page = lines.read(input)
-  key = legend.read(page.filter_map(line => if line is :entry(entry) { entry } else { none }))
+  key = legend.read(entries(page))
+  assemble(rows(page, gather(page, key), key), key)
+}
+
+fn entries(page: [Line]) -> List<Entry> {
+  page.filter_map(line => if line is :entry(entry) { entry } else { none })
+}
+
+// Finds the signs of the parts' rows, and counts the dots and overlines of each.
+fn gather(page: [Line], key: Legend) -> Signs {
   var gathered = signs.read(page, key)
   check_stacked_lines(page, key)
   overlines.gather(edit gathered, page, key)
   dots.gather(edit gathered, page, key)
-  assemble(rows(page, gathered, key), key)
+  gathered
+}
+
+// The pair is the one that the legend names, and each other name that begins a row has one part.
+spec fn has_the_parts(score: Score, page: [Line]) -> Bool {
+  pair = [score.legend.first_player, score.legend.second_player]
+  [score.first.name, score.second.name] == pair
+    and (every line in page {
+      if line is :row(name, _) {
+        pair.has(name) or any other in score.others { other.name == name }
+      }
+    })
+    and (every other in score.others { not pair.has(other.name) })
+    and are_distinct(score.others)
+}
+
+spec fn are_distinct(parts: [Part]) -> Bool {
+  every i in 0..parts.size, j in 0..i { parts[i].name != parts[j].name }
+}
+
+spec fn written(each: Part) -> [Written] { each.cells.map(cell => cell.written) }
+
+// Returns where a part's signs stand, row after row and from left to right.
+spec fn typed_places(page: [Line], name: Str, gathered: Signs) -> [Place] {
+  page.flat_map(line => {
+    if line is :row(label, glyphs) and label == name { sign_places(glyphs, gathered) } else { [] }
+  })
+}
+
+spec fn sign_places(glyphs: [Glyph], gathered: Signs) -> [Place] {
+  glyphs.map(glyph => glyph.place).filter(place => gathered.has(place))
+}
+
+// These are the signs at those places, with none left out, added or moved.
+spec fn is_as_typed(found: [Written], places: [Place], gathered: Signs) -> Bool {
+  found.map(each => each.place) == places and every each in found {
+    gathered.get(each.place) is some(sign) and says_the_same(each, sign)
+  }
+}
+
+// A note is an octave higher for each dot above it, or lower for each dot below it.
+spec fn says_the_same(each: Written, sign: Sign) -> Bool {
+  each.overlines == sign.overlines and match each.action {
+    :strike(pitch) => sign.meaning is :note | :gong
+      and pitch.sign == sign.char
+      and max(pitch.octave, 0) == sign.high
+      and max(-pitch.octave, 0) == sign.low
+    :rest => sign.meaning == :rest
+    :hold => sign.meaning == :hold
+  }
+}
+
+spec fn signs_of(all_rows: [Row], name: Str) -> [Written] {
+  all_rows.filter(row => row.name == name).flat_map(row => row.signs)
 }
 
 fn assemble(all_rows: [Row], take key: Legend) -> Score {
+  claim if succeeds {
+    result.legend == old key
+      and result.first.name == result.legend.first_player
+      and result.second.name == result.legend.second_player
+      and (every other in result.others { not is_player(other.name, result.legend) })
+      and are_distinct(result.others)
+  }
+
+  claim if succeeds {
+    every row in all_rows {
+      is_player(row.name, result.legend) or any other in result.others { other.name == row.name }
+    }
+  }
+
+  claim if succeeds {
+    every each in [result.first, result.second] + result.others {
+      written(each) == signs_of(all_rows, each.name)
+    }
+  }
+
+  groups = all_rows.group_by(row => row.name)
   var parts = List<Part>()
-  for name, part_rows in all_rows.group_by(row => row.name) {
+  for name, part_rows in groups {
     invariant every each in parts { each.cycle == key.cycle }
+    invariant every each in parts { written(each) == signs_of(all_rows, each.name) }
+    invariant every each in parts { not _rest.has(each.name) }
+    invariant are_distinct(parts)
+    invariant every row in all_rows {
+      _rest.has(row.name) or any each in parts { each.name == row.name }
+    }
 
     parts.push(timed(name, part_rows, key))
   }
@@ -89,26 +189,54 @@ fn check_stacked_lines(page: [Line], key: Legend) {
 }
 
 fn rows(page: [Line], gathered: Signs, key: Legend) -> List<Row> {
+  claim if succeeds {
+    every line in page {
+      if line is :row(name, _) {
+        any row in result { row.name == name }
+      }
+    }
+  }
+
+  claim if succeeds {
+    every name: Text {
+      is_as_typed(signs_of(result, name), typed_places(page, name, gathered), gathered)
+    }
+  }
+
   var found = List<Row>()
   for index, line in page {
-    :row(name, glyphs) = line else continue
-    var row = Row { name, line: index + 1, signs: [] }
-    for glyph in glyphs {
-      sign = gathered.get(glyph.place) else continue  // It's a bar line.
-      if sign.meaning == :gong and is_player(name, key) {
-        fail mistake.at(glyph.place, "a gong mark can't be in a part of the pair")
-      }
-
-      row.signs.push(finished(sign, glyph.place))
+    invariant every name: Text {
+      is_as_typed(signs_of(found, name), typed_places(page[..index], name, gathered), gathered)
     }
 
-    found.push(row)
+    :row(name, glyphs) = line else continue
+    found.push(Row { name, line: index + 1, signs: row_signs(name, glyphs, gathered, key) })
+  }
+
+  found
+}
+
+fn row_signs(name: Str, glyphs: [Glyph], gathered: Signs, key: Legend) -> List<Written> {
+  claim if succeeds { is_as_typed(result, sign_places(glyphs, gathered), gathered) }
+
+  var found = List<Written>()
+  for at, glyph in glyphs {
+    invariant is_as_typed(found, sign_places(glyphs[..at], gathered), gathered)
+
+    sign = gathered.get(glyph.place) else continue  // It's a bar line.
+    if sign.meaning == :gong and is_player(name, key) {
+      fail mistake.at(glyph.place, "a gong mark can't be in a part of the pair")
+    }
+
+    found.push(finished(sign, glyph.place))
   }
 
   found
 }
 
 fn finished(sign: Sign, place: Place) -> Written {
+  claim if succeeds { result.place == place and says_the_same(result, sign) }
+
   // Whatever is stacked on it, a sign is a rest only if the legend says so.
   claim if succeeds { (result.action == :rest) == (sign.meaning == :rest) }
 
@@ -129,7 +257,8 @@ fn finished(sign: Sign, place: Place) -> Written {
 }
 
 fn timed(name: Str, part_rows: [Row], key: Legend) -> Part {
-  claim if succeeds { result.cycle == key.cycle }
+  claim if succeeds { result.name == name and result.cycle == key.cycle }
+  claim if succeeds { written(result) == part_rows.flat_map(row => row.signs) }
 
   Part(name, part_rows.flat_map(row => row.signs), key.cycle) catch misfit {
     problem = match misfit {
