@@ -10,7 +10,26 @@ pub data Glyph { place: Place, char: Char, marks: List<Char> = [] }
 // stands on a line with no name, from ever being a rest.
 pub type Line = blank | entry(Entry) | row(name: Text, glyphs: List<Glyph>) | stacked(List<Glyph>)
 
+// Each glyph knows its own line, and no two share a column. So a place stands for just one of them.
+pub spec fn is_laid_out(page: [Line]) -> Bool {
+  every index, line in page { is_on_line(line, index + 1) }
+}
+
+spec fn is_on_line(line: Line, number: Int) -> Bool {
+  match line {
+    :row(_, found) | :stacked(found) => run_along(found, number)
+    :blank | :entry(_) => true
+  }
+}
+
+spec fn run_along(found: [Glyph], number: Int) -> Bool {
+  (every glyph in found { glyph.place.line == number })
+    and every i in 0..found.size, j in 0..i { found[j].place.column < found[i].place.column }
+}
+
 pub fn read(input: [u8]) -> List<Line> {
+  claim if succeeds { is_laid_out(result) }
+
   text = input.utf8() else fail mistake.anywhere("the score isn't UTF-8 text")
   var lines = List<Line>()
   for index, line in text.lines() { lines.push(read_line(line, index + 1)) }
@@ -18,6 +37,8 @@ pub fn read(input: [u8]) -> List<Line> {
 }
 
 fn read_line(whole: Str, number: Int) -> Line {
+  claim if succeeds { is_on_line(result, number) }
+
   start = Place { line: number, column: 1 }
   (line, _) = unicode.split_suffix_where(without_comment(whole), c => c.is_space())
   if line.is_empty() { return :blank }
@@ -50,8 +71,13 @@ fn without_comment(line: Str) -> Str {
 }
 
 fn glyphs(text: Str, start: Place) -> List<Glyph> {
+  claim if succeeds { run_along(result, start.line) }
+
   var found = List<Glyph>(), column = start.column
   for char in text.chars {
+    invariant run_along(found, start.line)
+    invariant every glyph in found { glyph.place.column < column }
+
     place = Place { line: start.line, column }
     width = unicode.char_width(char)
     if width == 0 {

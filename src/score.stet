@@ -56,6 +56,8 @@ fn entries(page: [Line]) -> List<Entry> {
 
 // Finds the signs of the parts' rows, and counts the dots and overlines of each.
 fn gather(page: [Line], key: Legend) -> Signs {
+  proved require lines.is_laid_out(page)
+
   var gathered = signs.read(page, key)
   check_stacked_lines(page, key)
   overlines.gather(edit gathered, page, key)

@@ -14,11 +14,62 @@ pub const combining_overline: Char = '\u{305}'
 const combining_macron: Char = '\u{304}'
 const combining_double_overline: Char = '\u{33f}'
 
-pub fn read(lines: [Line], legend: Legend) -> Signs {
+// The sign is what the legend makes of the glyph, with a count of each kind of combining mark on
+// it.
+pub spec fn is_read_from(sign: Sign, glyph: Glyph, legend: Legend) -> Bool {
+  sign.char == glyph.char
+    and legend.in_row.get(glyph.char) == sign.meaning
+    and sign.high == glyph.marks.count_of('\u{307}')
+    and sign.low == glyph.marks.count_of('\u{323}')
+    and sign.overlines
+      == glyph.marks.count_of('\u{304}')
+        + glyph.marks.count_of('\u{305}')
+        + 2 * glyph.marks.count_of('\u{33f}')
+}
+
+// Nothing is lost by leaving out a bar line, since it has no marks.
+spec fn is_kept(glyph: Glyph, signs: Signs, legend: Legend) -> Bool {
+  if legend.in_row.get(glyph.char) == :bar {
+    not signs.has(glyph.place) and glyph.marks.is_empty()
+  } else {
+    signs.get(glyph.place) is some(sign) and is_read_from(sign, glyph, legend)
+  }
+}
+
+pub spec fn is_in_a_row(place: Place, page: [Line]) -> Bool {
+  1 <= place.line <= page.size
+    and page[place.line - 1] is :row(_, glyphs)
+    and any glyph in glyphs { glyph.place == place }
+}
+
+pub fn read(page: [Line], legend: Legend) -> Signs {
+  proved require lines.is_laid_out(page)
+  claim if succeeds {
+    every line in page {
+      if line is :row(_, glyphs) {
+        every glyph in glyphs { is_kept(glyph, result, legend) }
+      }
+    }
+  }
+
+  claim if succeeds {
+    every place, sign in result {
+      is_in_a_row(place, page) and (sign.meaning == :note or sign.high + sign.low == 0)
+    }
+  }
+
   var signs = Signs()
-  for line in lines {
+  for index, line in page {
+    invariant every place, _ in signs { place.line <= index }
+
     :row(_, glyphs) = line else continue
-    for glyph in glyphs {
+    for at, glyph in glyphs {
+      invariant every place, _ in signs {
+        place.line <= index or any done in glyphs[..at] { done.place == place }
+      }
+
+      invariant every done in glyphs[..at] { is_kept(done, signs, legend) }
+
       sign = read_sign(glyph, legend)
       if sign.meaning != :bar { signs[glyph.place] = sign }
     }
@@ -28,6 +79,10 @@ pub fn read(lines: [Line], legend: Legend) -> Signs {
 }
 
 fn read_sign(glyph: Glyph, legend: Legend) -> Sign {
+  claim if succeeds { is_read_from(result, glyph, legend) }
+  claim if succeeds { result.meaning == :note or result.high + result.low == 0 }
+  claim if succeeds and result.meaning == :bar { glyph.marks.is_empty() }
+
   meaning = legend.in_row.get(glyph.char) else fail mistake.at(
     glyph.place,
     "the legend has no note, rest, hold, gong or bar \"{glyph.char}\"",
