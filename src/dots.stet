@@ -11,27 +11,140 @@ fn Stack.over(self) -> Place { Place { ..@top, line: @top.line - 1 } }
 
 fn Stack.under(self) -> Place { Place { ..@top, line: @top.line + @height } }
 
-pub fn gather(edit signs: Signs, lines: [Line], legend: Legend) {
-  attach_all(edit signs, stacks(lines, legend), legend)
+// Returns the octave dot that's typed here. A row has none, whatever its rests look like.
+spec fn dot_at(line: Int, column: Int, page: [Line], legend: Legend) -> Char? {
+  if line < 1 or line > page.size { return none }
+  :stacked(glyphs) = page[line - 1] else return none
+  glyph = try glyphs.first_where(each => each.place.column == column)
+  if legend.high.has(glyph.char) or legend.low.has(glyph.char) { glyph.char } else { none }
 }
 
-fn stacks(lines: [Line], legend: Legend) -> List<Stack> {
+// The stack is all of a run of like dots on the page.
+spec fn is_whole(stack: Stack, page: [Line], legend: Legend) -> Bool {
+  Place { line: top, column } = stack.top
+  stack.height > 0
+    and dot_at(top - 1, column, page, legend) != stack.char
+    and dot_at(top + stack.height, column, page, legend) != stack.char
+    and every line in top..top + stack.height { dot_at(line, column, page, legend) == stack.char }
+}
+
+spec fn covers(stack: Stack, line: Int, column: Int) -> Bool {
+  stack.top.column == column and stack.top.line <= line < stack.top.line + stack.height
+}
+
+// Each dot on the page is in one of the stacks, and no stack is there twice.
+spec fn are_the_stacks(all: [Stack], page: [Line], legend: Legend) -> Bool {
+  (every stack in all { is_whole(stack, page, legend) })
+    and (every i in 0..all.size, j in 0..i { all[i].top != all[j].top })
+    and every line: Int, column: Int {
+      dot_at(line, column, page, legend) is none or any stack in all { covers(stack, line, column) }
+    }
+}
+
+pub fn gather(edit signs: Signs, page: [Line], legend: Legend) {
+  proved require lines.is_laid_out(page)
+
+  attach_all(edit signs, stacks(page, legend), legend)
+}
+
+fn typed_dots(page: [Line], legend: Legend) -> Map<Place, Char> {
+  proved require lines.is_laid_out(page)
+  claim every place: Place {
+    result.get(place) == dot_at(place.line, place.column, page, legend)
+  }
+
   var dots = Map<Place, Char>()
-  for line in lines {
+  for index, line in page {
+    invariant every place: Place {
+      dots.get(place)
+        == if place.line <= index { dot_at(place.line, place.column, page, legend) } else { none }
+    }
+
     :stacked(glyphs) = line else continue
-    for glyph in glyphs {
+    for at, glyph in glyphs {
+      invariant every place: Place {
+        is_done = place.line <= index or any done in glyphs[..at] { done.place == place }
+        dots.get(place)
+          == if is_done { dot_at(place.line, place.column, page, legend) } else { none }
+      }
+
       if legend.high.has(glyph.char) or legend.low.has(glyph.char) {
         dots[glyph.place] = glyph.char
       }
     }
   }
 
+  dots
+}
+
+// Counts the like dots from this line upward.
+spec fn run_up(char: Char, line: Int, column: Int, page: [Line], legend: Legend) -> Int {
+  decreases line
+  claim result >= 0
+  claim dot_at(line - result, column, page, legend) != char
+  claim every at in line - result + 1..line + 1 { dot_at(at, column, page, legend) == char }
+
+  if line < 1 or dot_at(line, column, page, legend) != char { return 0 }
+  1 + run_up(char, line - 1, column, page, legend)
+}
+
+spec fn is_top(place: Place, page: [Line], legend: Legend) -> Bool {
+  dot = dot_at(place.line, place.column, page, legend)
+  dot is not none and dot_at(place.line - 1, place.column, page, legend) != dot
+}
+
+proof fn tops_are_enough(all: [Stack], line: Int, column: Int, page: [Line], legend: Legend) {
+  require every stack in all { is_whole(stack, page, legend) }
+  require every place: Place {
+    if is_top(place, page, legend) {
+      any stack in all { stack.top == place }
+    }
+  }
+
+  require Int.min_value() <= column <= Int.max_value(), page.size <= 1 << 56
+  claim dot_at(line, column, page, legend) is none
+    or any stack in all { covers(stack, line, column) }
+
+  if dot_at(line, column, page, legend) is some(char) {
+    top = Place { line: line - run_up(char, line, column, page, legend) + 1, column }
+    prove is_top(top, page, legend)
+    if all.first_where(each => each.top == top) is some(stack) { prove covers(stack, line, column) }
+  }
+}
+
+fn stacks(page: [Line], legend: Legend) -> List<Stack> {
+  proved require lines.is_laid_out(page)
+  claim are_the_stacks(result, page, legend)
+
+  dots = typed_dots(page, legend)
   var found = List<Stack>()
   for top, char in dots {
+    invariant every stack in found { is_whole(stack, page, legend) and not _rest.has(stack.top) }
+    invariant every i in 0..found.size, j in 0..i { found[i].top != found[j].top }
+    invariant every place: Place {
+      if is_top(place, page, legend) {
+        _rest.has(place) or any stack in found { stack.top == place }
+      }
+    }
+
     var stack = Stack { char, top, height: 1 }
     if dots.get(stack.over()) == char { continue }
-    while dots.get(stack.under()) == char { stack.height += 1 }
+    while dots.get(stack.under()) == char {
+      invariant stack.char == char and stack.top == top and stack.height > 0
+      invariant every line in top.line..top.line + stack.height {
+        dot_at(line, top.column, page, legend) == char
+      }
+
+      stack.height += 1
+    }
+
     found.push(stack)
+  }
+
+  prove every line: Int, column: Int {
+    dot_at(line, column, page, legend) is none or any stack in found { covers(stack, line, column) }
+  } by {
+    tops_are_enough(found, line, column, page, legend)
   }
 
   found
