@@ -1,4 +1,6 @@
 // Gives each octave dot that's typed above or below a row to the one note that it touches.
+part proofs/dots
+
 import ./legend { Legend }
 import ./lines { Line }
 import ./mistake { Place }
@@ -41,10 +43,80 @@ spec fn are_the_stacks(all: [Stack], page: [Line], legend: Legend) -> Bool {
     }
 }
 
+// Counts the like dots from this line upward.
+spec fn run_up(char: Char, line: Int, column: Int, page: [Line], legend: Legend) -> Int {
+  decreases line
+  claim result >= 0
+  claim dot_at(line - result, column, page, legend) != char
+  claim every at in line - result + 1..line + 1 { dot_at(at, column, page, legend) == char }
+
+  if line < 1 or dot_at(line, column, page, legend) != char { return 0 }
+  1 + run_up(char, line - 1, column, page, legend)
+}
+
+// Counts the like dots from this line downward.
+spec fn run_down(char: Char, line: Int, column: Int, page: [Line], legend: Legend) -> Int {
+  decreases page.size + 1 - line
+  claim result >= 0
+  claim dot_at(line + result, column, page, legend) != char
+  claim every at in line..line + result { dot_at(at, column, page, legend) == char }
+
+  if line > page.size or dot_at(line, column, page, legend) != char { return 0 }
+  1 + run_down(char, line + 1, column, page, legend)
+}
+
+// Counts the high dots that are stacked right above this place.
+pub spec fn typed_above(place: Place, page: [Line], legend: Legend) -> Int {
+  char = dot_at(place.line - 1, place.column, page, legend) else return 0
+  if legend.high.has(char) { run_up(char, place.line - 1, place.column, page, legend) } else { 0 }
+}
+
+// Counts the low dots that are stacked right below this place.
+pub spec fn typed_below(place: Place, page: [Line], legend: Legend) -> Int {
+  char = dot_at(place.line + 1, place.column, page, legend) else return 0
+  if legend.low.has(char) { run_down(char, place.line + 1, place.column, page, legend) } else { 0 }
+}
+
 pub fn gather(edit signs: Signs, page: [Line], legend: Legend) {
   proved require lines.is_laid_out(page)
+  proved require every place, _ in signs { lines.is_row(place.line, page) }
 
-  attach_all(edit signs, stacks(page, legend), legend)
+  // The page is accepted if, and only if, each run of dots on it touches exactly one note.
+  claim succeeds == every stack: Stack {
+    if is_whole(stack, page, legend) { has_one_note(stack, old signs, legend) }
+  }
+
+  // Each note gains just the dots that are stacked on it, and nothing else changes.
+  claim only_octaves_differ(old signs, signs)
+  claim if succeeds {
+    every place, was in old signs {
+      if was.meaning == :note {
+        gains(
+          was,
+          signs.get(place),
+          typed_above(place, page, legend),
+          typed_below(place, page, legend),
+        )
+      }
+    }
+  }
+
+  all = stacks(page, legend)
+  prove every stack: Stack {
+    if is_whole(stack, page, legend) { all.has(stack) }
+  } by {
+    is_among(stack, all, page, legend)
+  }
+
+  prove every place, _ in signs {
+    raised(all, place, legend) == typed_above(place, page, legend)
+      and lowered(all, place, legend) == typed_below(place, page, legend)
+  } by {
+    raised_is_typed(all, place, page, legend)
+    lowered_is_typed(all, place, page, legend)
+  }
+
+  attach_all(edit signs, all, legend)
 }
 
 fn typed_dots(page: [Line], legend: Legend) -> Map<Place, Char> {
@@ -75,41 +147,6 @@ fn typed_dots(page: [Line], legend: Legend) -> Map<Place, Char> {
   }
 
   dots
-}
-
-// Counts the like dots from this line upward.
-spec fn run_up(char: Char, line: Int, column: Int, page: [Line], legend: Legend) -> Int {
-  decreases line
-  claim result >= 0
-  claim dot_at(line - result, column, page, legend) != char
-  claim every at in line - result + 1..line + 1 { dot_at(at, column, page, legend) == char }
-
-  if line < 1 or dot_at(line, column, page, legend) != char { return 0 }
-  1 + run_up(char, line - 1, column, page, legend)
-}
-
-spec fn is_top(place: Place, page: [Line], legend: Legend) -> Bool {
-  dot = dot_at(place.line, place.column, page, legend)
-  dot is not none and dot_at(place.line - 1, place.column, page, legend) != dot
-}
-
-proof fn tops_are_enough(all: [Stack], line: Int, column: Int, page: [Line], legend: Legend) {
-  require every stack in all { is_whole(stack, page, legend) }
-  require every place: Place {
-    if is_top(place, page, legend) {
-      any stack in all { stack.top == place }
-    }
-  }
-
-  require Int.min_value() <= column <= Int.max_value(), page.size <= 1 << 56
-  claim dot_at(line, column, page, legend) is none
-    or any stack in all { covers(stack, line, column) }
-
-  if dot_at(line, column, page, legend) is some(char) {
-    top = Place { line: line - run_up(char, line, column, page, legend) + 1, column }
-    prove is_top(top, page, legend)
-    if all.first_where(each => each.top == top) is some(stack) { prove covers(stack, line, column) }
-  }
 }
 
 fn stacks(page: [Line], legend: Legend) -> List<Stack> {
@@ -167,7 +204,45 @@ spec fn only_octaves_differ(before: Signs, after: Signs) -> Bool {
   }
 }
 
+spec fn has_one_note(stack: Stack, signs: Signs, legend: Legend) -> Bool {
+  (any place, sign in signs { sign.meaning == :note and is_below(stack, place, legend) })
+    != any place, sign in signs { sign.meaning == :note and is_above(stack, place, legend) }
+}
+
+spec fn gains(was: Sign, now: Sign?, high: Int, low: Int) -> Bool {
+  now is some(sign) and sign.high == was.high + high and sign.low == was.low + low
+}
+
+spec fn is_above(stack: Stack, place: Place, legend: Legend) -> Bool {
+  place.column == stack.top.column
+    and place.line == stack.top.line + stack.height
+    and legend.high.has(stack.char)
+}
+
+spec fn is_below(stack: Stack, place: Place, legend: Legend) -> Bool {
+  place.column == stack.top.column
+    and place.line + 1 == stack.top.line
+    and legend.low.has(stack.char)
+}
+
+spec fn raised(all: [Stack], place: Place, legend: Legend) -> Int {
+  all.sum(stack => if is_above(stack, place, legend) { stack.height } else { 0 })
+}
+
+spec fn lowered(all: [Stack], place: Place, legend: Legend) -> Int {
+  all.sum(stack => if is_below(stack, place, legend) { stack.height } else { 0 })
+}
+
 fn attach_all(edit signs: Signs, stacks: [Stack], legend: Legend) {
+  claim succeeds == every stack in stacks { has_one_note(stack, old signs, legend) }
+  claim if succeeds {
+    every place, was in old signs {
+      if was.meaning == :note {
+        gains(was, signs.get(place), raised(stacks, place, legend), lowered(stacks, place, legend))
+      }
+    }
+  }
+
   // No dot is dropped or counted twice.
   claim if succeeds {
     dot_count(signs) == dot_count(old signs) + stacks.sum(each => each.height)
@@ -175,24 +250,34 @@ fn attach_all(edit signs: Signs, stacks: [Stack], legend: Legend) {
 
   claim only_octaves_differ(old signs, signs)
 
-  for stack in stacks { attach(edit signs, stack, legend) }
+  for at, stack in stacks {
+    invariant only_octaves_differ(old signs, signs)
+    invariant every done in stacks[..at] { has_one_note(done, old signs, legend) }
+    invariant every place, was in old signs {
+      if was.meaning == :note {
+        gains(
+          was,
+          signs.get(place),
+          raised(stacks[..at], place, legend),
+          lowered(stacks[..at], place, legend),
+        )
+      }
+    }
+
+    attach(edit signs, stack, legend)
+  }
 }
 
 // Says whether the stack can be read as the dots of a note at this place.
 spec fn touches(stack: Stack, place: Place, signs: Signs, legend: Legend) -> Bool {
-  is_below = place.line + 1 == stack.top.line and legend.low.has(stack.char)
-  is_above = place.line == stack.top.line + stack.height and legend.high.has(stack.char)
   signs.get(place) is some(sign)
     and sign.meaning == :note
-    and place.column == stack.top.column
-    and (is_below or is_above)
+    and (is_below(stack, place, legend) or is_above(stack, place, legend))
 }
 
 fn attach(edit signs: Signs, stack: Stack, legend: Legend) {
   // The dots are accepted if, and only if, they touch exactly one note.
-  claim succeeds
-    == (touches(stack, stack.over(), old signs, legend)
-      != touches(stack, stack.under(), old signs, legend))
+  claim succeeds == has_one_note(stack, old signs, legend)
 
   // That note gets them all, on the side where they stand, and no other sign changes.
   claim if succeeds {

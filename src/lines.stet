@@ -15,6 +15,10 @@ pub spec fn is_laid_out(page: [Line]) -> Bool {
   every index, line in page { is_on_line(line, index + 1) }
 }
 
+pub spec fn is_row(number: Int, page: [Line]) -> Bool {
+  1 <= number <= page.size and page[number - 1] is :row(_, _)
+}
+
 spec fn is_on_line(line: Line, number: Int) -> Bool {
   match line {
     :row(_, found) | :stacked(found) => run_along(found, number)
