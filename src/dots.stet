@@ -77,14 +77,18 @@ pub spec fn typed_below(place: Place, page: [Line], legend: Legend) -> Int {
   if legend.low.has(char) { run_down(char, place.line + 1, place.column, page, legend) } else { 0 }
 }
 
+pub spec fn each_has_one_note(page: [Line], signs: Signs, legend: Legend) -> Bool {
+  every stack: Stack {
+    if is_whole(stack, page, legend) { has_one_note(stack, signs, legend) }
+  }
+}
+
 pub fn gather(edit signs: Signs, page: [Line], legend: Legend) {
   proved require lines.is_laid_out(page)
   proved require every place, _ in signs { lines.is_row(place.line, page) }
 
   // The page is accepted if, and only if, each run of dots on it touches exactly one note.
-  claim succeeds == every stack: Stack {
-    if is_whole(stack, page, legend) { has_one_note(stack, old signs, legend) }
-  }
+  claim succeeds == each_has_one_note(page, old signs, legend)
 
   // Each note gains just the dots that are stacked on it, and nothing else changes.
   claim only_octaves_differ(old signs, signs)

@@ -8,12 +8,12 @@ import ./signs { Sign, Signs }
 type Stroke = List<Place> where it.size > 0
 
 // Counts the overlines in a column, on the stacked lines that come right before this line.
-pub spec fn typed_above(line: Int, column: Int, lines: [Line], legend: Legend) -> Int {
+pub spec fn typed_above(line: Int, column: Int, page: [Line], legend: Legend) -> Int {
   decreases line
 
-  if line <= 1 or line > lines.size + 1 { return 0 }
-  :stacked(glyphs) = lines[line - 2] else return 0
-  typed_on(glyphs, column, legend) + typed_above(line - 1, column, lines, legend)
+  if line <= 1 or line > page.size + 1 { return 0 }
+  :stacked(glyphs) = page[line - 2] else return 0
+  typed_on(glyphs, column, legend) + typed_above(line - 1, column, page, legend)
 }
 
 spec fn typed_on(glyphs: [Glyph], column: Int, legend: Legend) -> Int {
@@ -32,30 +32,27 @@ spec fn gains(was: Sign, now: Sign?, more: Int) -> Bool {
 }
 
 // An overline belongs to the next row down, and may have dots and other overlines in between.
-pub fn gather(edit signs: Signs, lines: [Line], legend: Legend) {
-  proved require every place, _ in signs {
-    1 <= place.line <= lines.size and lines[place.line - 1] is :row(_, _)
-  }
-
+pub fn gather(edit signs: Signs, page: [Line], legend: Legend) {
+  proved require every place, _ in signs { lines.is_row(place.line, page) }
   claim if succeeds {
     every place, _ in signs { (old signs).has(place) }
   }
 
   claim if succeeds {
     every place, was in old signs {
-      gains(was, signs.get(place), typed_above(place.line, place.column, lines, legend))
+      gains(was, signs.get(place), typed_above(place.line, place.column, page, legend))
     }
   }
 
   var waiting = List<Stroke>()
-  for index, line in lines {
+  for index, line in page {
     invariant every column: Int {
-      crossings(waiting, column) == typed_above(index + 1, column, lines, legend)
+      crossings(waiting, column) == typed_above(index + 1, column, page, legend)
     }
 
     invariant every place, was in old signs {
       more = if place.line <= index {
-        typed_above(place.line, place.column, lines, legend)
+        typed_above(place.line, place.column, page, legend)
       } else {
         0
       }

@@ -54,9 +54,36 @@ fn entries(page: [Line]) -> List<Entry> {
   page.filter_map(line => if line is :entry(entry) { entry } else { none })
 }
 
+// A sign has the marks that are typed onto it and those that are stacked on it, and no others. Only
+// a note has dots. A bar line is no sign, and has no marks to lose.
+spec fn is_gathered(glyph: Glyph, found: Sign?, page: [Line], key: Legend) -> Bool {
+  place = glyph.place
+  sign = found else return key.in_row.get(glyph.char) == :bar and glyph.marks.is_empty()
+  is_note = sign.meaning == :note
+  sign.char == glyph.char
+    and key.in_row.get(glyph.char) == sign.meaning
+    and sign.meaning != :bar
+    and sign.high
+      == signs.high_marks(glyph) + (if is_note { dots.typed_above(place, page, key) } else { 0 })
+    and sign.low
+      == signs.low_marks(glyph) + (if is_note { dots.typed_below(place, page, key) } else { 0 })
+    and (is_note or sign.high + sign.low == 0)
+    and sign.overlines
+      == signs.overline_marks(glyph) + overlines.typed_above(place.line, place.column, page, key)
+}
+
 // Finds the signs of the parts' rows, and counts the dots and overlines of each.
 fn gather(page: [Line], key: Legend) -> Signs {
   proved require lines.is_laid_out(page)
+  claim if succeeds {
+    every line in page {
+      if line is :row(_, glyphs) {
+        every glyph in glyphs { is_gathered(glyph, result.get(glyph.place), page, key) }
+      }
+    }
+  }
+
+  claim if succeeds { dots.each_has_one_note(page, result, key) }
 
   var gathered = signs.read(page, key)
   check_stacked_lines(page, key)

@@ -14,17 +14,24 @@ pub const combining_overline: Char = '\u{305}'
 const combining_macron: Char = '\u{304}'
 const combining_double_overline: Char = '\u{33f}'
 
-// The sign is what the legend makes of the glyph, with a count of each kind of combining mark on
-// it.
-pub spec fn is_read_from(sign: Sign, glyph: Glyph, legend: Legend) -> Bool {
+// These count a glyph's combining marks. They spell out the codes, so as to check the constants
+// too.
+pub spec fn high_marks(glyph: Glyph) -> Int { glyph.marks.count_of('\u{307}') }
+
+pub spec fn low_marks(glyph: Glyph) -> Int { glyph.marks.count_of('\u{323}') }
+
+pub spec fn overline_marks(glyph: Glyph) -> Int {
+  glyph.marks.count_of('\u{304}')
+    + glyph.marks.count_of('\u{305}')
+    + 2 * glyph.marks.count_of('\u{33f}')
+}
+
+spec fn is_read_from(sign: Sign, glyph: Glyph, legend: Legend) -> Bool {
   sign.char == glyph.char
     and legend.in_row.get(glyph.char) == sign.meaning
-    and sign.high == glyph.marks.count_of('\u{307}')
-    and sign.low == glyph.marks.count_of('\u{323}')
-    and sign.overlines
-      == glyph.marks.count_of('\u{304}')
-        + glyph.marks.count_of('\u{305}')
-        + 2 * glyph.marks.count_of('\u{33f}')
+    and sign.high == high_marks(glyph)
+    and sign.low == low_marks(glyph)
+    and sign.overlines == overline_marks(glyph)
 }
 
 // Nothing is lost by leaving out a bar line, since it has no marks.
@@ -34,12 +41,6 @@ spec fn is_kept(glyph: Glyph, signs: Signs, legend: Legend) -> Bool {
   } else {
     signs.get(glyph.place) is some(sign) and is_read_from(sign, glyph, legend)
   }
-}
-
-pub spec fn is_in_a_row(place: Place, page: [Line]) -> Bool {
-  1 <= place.line <= page.size
-    and page[place.line - 1] is :row(_, glyphs)
-    and any glyph in glyphs { glyph.place == place }
 }
 
 pub fn read(page: [Line], legend: Legend) -> Signs {
@@ -54,7 +55,7 @@ pub fn read(page: [Line], legend: Legend) -> Signs {
 
   claim if succeeds {
     every place, sign in result {
-      is_in_a_row(place, page) and (sign.meaning == :note or sign.high + sign.low == 0)
+      lines.is_row(place.line, page) and (sign.meaning == :note or sign.high + sign.low == 0)
     }
   }
 
