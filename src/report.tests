@@ -124,6 +124,16 @@ test "each practice part is drawn as it was typed, above all the parts that aren
   }
 }
 
+test "a line of music is too wide only if it has just one beat" (draft: Draft, width: PageWidth) {
+  piece = score.read(draft.text())
+  drawing = each(combined_melody(piece, [], width), practice(piece, piece.first, width))
+  var beat_count = 0
+  for line in drawing.lines() {
+    if line.starts_with("beat ") { beat_count = line.words().count() - 1 }
+    expect beat_count <= 1 or unicode.display_width(line) <= width
+  }
+}
+
 test "the findings agree with the model in every eighth" (draft: Draft) {
   findings = interlock.findings(score.read(draft.text()))
   voices = draft.voices()
