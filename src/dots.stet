@@ -108,8 +108,6 @@ pub fn gather(edit signs: Signs, page: [Line], legend: Legend) {
   all = stacks(page, legend)
   prove every stack: Stack {
     if is_whole(stack, page, legend) { all.has(stack) }
-  } by {
-    is_among(stack, all, page, legend)
   }
 
   prove every place, _ in signs {
@@ -171,7 +169,6 @@ fn stacks(page: [Line], legend: Legend) -> List<Stack> {
     var stack = Stack { char, top, height: 1 }
     if dots.get(stack.over()) == char { continue }
     while dots.get(stack.under()) == char {
-      invariant stack.char == char and stack.top == top and stack.height > 0
       invariant every line in top.line..top.line + stack.height {
         dot_at(line, top.column, page, legend) == char
       }

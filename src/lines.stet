@@ -79,7 +79,6 @@ fn glyphs(text: Str, start: Place) -> List<Glyph> {
 
   var found = List<Glyph>(), column = start.column
   for char in text.chars {
-    invariant run_along(found, start.line)
     invariant every glyph in found { glyph.place.column < column }
 
     place = Place { line: start.line, column }

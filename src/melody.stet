@@ -107,9 +107,9 @@ fn joined(spans: [Span]) -> List<Step> {
   var steps = List<Step>()
   for at, span in spans {
     invariant if at == 0 { steps.size == 0 } else { fills(steps, spans[at - 1].end) }
-    invariant every done in spans[..at] { is_kept(done, steps) }
-    invariant every done in spans[..at] { is_heard(done, steps) }
-    invariant every each in steps { each.end <= spans[at - 1].end }
+
+    // Lengthening the last step can't make it wrong about a span that's already done.
+    invariant every done in spans[..at] { is_kept(done, steps) and is_heard(done, steps) }
 
     step = Step {
       start: span.start,

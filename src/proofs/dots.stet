@@ -25,18 +25,6 @@ proof fn tops_are_enough(all: [Stack], line: Int, column: Int, page: [Line], leg
   }
 }
 
-proof fn is_among(stack: Stack, all: [Stack], page: [Line], legend: Legend) {
-  require are_the_stacks(all, page, legend), is_whole(stack, page, legend)
-  claim all.has(stack)
-
-  prove dot_at(stack.top.line, stack.top.column, page, legend) == stack.char
-
-  if all.first_where(each => covers(each, stack.top.line, stack.top.column)) is some(found) {
-    prove found.char == stack.char and found.top == stack.top
-    prove found.height == stack.height
-  }
-}
-
 proof fn raised_is_typed(all: [Stack], place: Place, page: [Line], legend: Legend) {
   require are_the_stacks(all, page, legend), lines.is_row(place.line, page)
   claim raised(all, place, legend) == typed_above(place, page, legend)
@@ -45,14 +33,10 @@ proof fn raised_is_typed(all: [Stack], place: Place, page: [Line], legend: Legen
     if is_above(stack, place, legend) { stack.height == typed_above(place, page, legend) }
   }
 
+  // Only one stack can touch the place on this side, so the sum has at most one term.
   prove every n in 0..=all.size {
     is_found = any stack in all[..n] { is_above(stack, place, legend) }
     raised(all[..n], place, legend) == if is_found { typed_above(place, page, legend) } else { 0 }
-  }
-
-  if all.first_where(each => covers(each, place.line - 1, place.column)) is some(stack) {
-    prove dot_at(place.line - 1, place.column, page, legend) == stack.char
-    prove dot_at(place.line, place.column, page, legend) is none
   }
 }
 
@@ -64,13 +48,9 @@ proof fn lowered_is_typed(all: [Stack], place: Place, page: [Line], legend: Lege
     if is_below(stack, place, legend) { stack.height == typed_below(place, page, legend) }
   }
 
+  // Only one stack can touch the place on this side, so the sum has at most one term.
   prove every n in 0..=all.size {
     is_found = any stack in all[..n] { is_below(stack, place, legend) }
     lowered(all[..n], place, legend) == if is_found { typed_below(place, page, legend) } else { 0 }
-  }
-
-  if all.first_where(each => covers(each, place.line + 1, place.column)) is some(stack) {
-    prove dot_at(place.line + 1, place.column, page, legend) == stack.char
-    prove dot_at(place.line, place.column, page, legend) is none
   }
 }
