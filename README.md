@@ -94,7 +94,8 @@ character, a key may list several with spaces between them, and a sign that isn'
 
 **A row** begins with its part's name and a colon. More rows with that name continue the part. Each
 note, gong mark, rest or hold lasts a beat, and each overline in its column halves that. Every part,
-gongs included, has to add up to the cycle. `#` begins a comment.
+gongs included, has to add up to the cycle. `#` begins a comment. A typed overline may run across a bar
+line, but one on a bar line alone is refused, and so is a combining one.
 
 **An octave dot** stands right above its note, under any overlines, or right below it. Two stacked
 dots make two octaves. A dot that touches no note, or one above and one below, is refused. A blank
@@ -105,17 +106,34 @@ no line in the legend.
 
 ## What's proved, and what's only tested
 
-Proved, for every score:
-- A stack of typed dots is accepted only if it touches exactly one note, and that note gets them all.
-  No dot adds, removes or changes a rest. Finding the stacks in the text is only tested.
-- A sign lasts exactly a beat, halved once for each overline. Counting its overlines is only tested.
-- Every part of an accepted score fills the cycle, with no gap or overlap. A note sounds through its
-  holds, even over the end of the cycle, and a rest is silent.
+The proofs begin once the text has been sorted into lines, each character has its column, and the
+legend has been read. They end before anything is drawn or printed. Between those, for every score
+that's accepted, it's proved that:
+- Each sign in a row means what the legend says. No dot adds, removes or changes a rest.
+- Each stack of typed dots touches exactly one note. A note's octave is the number of dots that are
+  stacked on it or combined with it, upward for high ones and downward for low ones.
+- A sign lasts exactly a beat, halved once for each overline that's typed above it in its column or
+  combined with it. A bar line takes no time, and has no combining mark.
+- Each name that begins a row has exactly one part, and the pair is the two that the legend names, in
+  that order. A part has all the signs of its rows, in order, and no others.
+- Every part fills the cycle, with no gap or overlap. A note sounds through its holds, even over the
+  end of the cycle, and a rest is silent.
 - At every instant, a hole is found exactly when neither player sounds. A clash is found exactly when
-  both do and those two notes aren't on the list. Reading the list is only tested.
-- The combined melody has every note that either player strikes, at its time, and no other. Where it
-  rests or rings on is only tested.
+  both do and those two notes aren't on the list.
+- The combined melody has every note that either player strikes, at its time and as that player's,
+  and no other. It rests exactly when both players are silent, and otherwise some note rings.
 
-Only tested: reading the legend, the rows and combining marks, and all that's drawn or printed. On
-generated music, the findings and the drawn melody are compared with a plain model, and practice parts
-are read back and compared with what was typed. The built program is run on a score of 20,000 beats.
+Only tested:
+- Sorting the lines, finding the columns, and reading the legend, with its cycle and its list.
+- That a well-written score is accepted, that a typed overline with no sign under it is refused, and
+  what each refusal says.
+- Where one finding ends and the next begins, and the places that it names.
+- All that's drawn or printed, the practice parts included, and the exit codes.
+
+The tests generate scores with different legends, layouts and page widths, and up to four parts beside
+the pair, in rhythms down to an eighth of a beat. They read each row of the melody and of the practice
+parts back by its columns, and compare those, the check and the list of notes with a plain model. The
+built program is run on a score of 20,000 beats, and on a sign with 30 overlines.
+
+Checked at run time: it isn't proved that the program never panics. An overflow or an index that's out
+of range would stop it, and not give a wrong answer.
