@@ -143,6 +143,15 @@ test "a score that can't be read prints nothing but the reason" with scenarios {
   })
 }
 
+test "a comment can't hide the dot on the next line" with scenarios {
+  score = "cycle=1\npair=a b\nnotes=3 6\nlow=.\ntogether=6+3\nb: 3\n\na: 6 # low"
+  with_tool(() => {
+    expect run_command("--check", input: "{score}\n   .").stdout.contains("clash: 6v+3")
+    expect run_command("--check", input: "{score}{each("\r", "\u{2028}")}   .")
+      == refused("standard input:8:11: this line break isn't LF or CR LF")
+  })
+}
+
 test "a wrong option is refused" with scenarios {
   with_tool(() => {
     result = run_command("study.txt {each("--tempo", "--width 0", "--practice")}")
