@@ -109,6 +109,36 @@ test "typed music is read as it was meant, and its practice parts read back the 
   expect again.parts().map(described).first_items(expected.size) == expected
 }
 
+// All that Unicode counts as the end of a line.
+const line_breaks: List<Text> = [
+  "\n",
+  "\r\n",
+  "\r",
+  "\u{b}",
+  "\u{c}",
+  "\u{85}",
+  "\u{2028}",
+  "\u{2029}",
+]
+
+test "whatever ends a line, with a comment or without, the music is never misread" (
+  draft: Draft,
+  spot: u16,
+) {
+  typed = draft.text().lines()
+  at = spot % typed.size
+  comment = each("", " # hold = . a: 1")
+  line_break = each(line_breaks)
+  text = "{typed[..at + 1].join("\n")}{comment}{line_break}{typed[at + 1..].join("\n")}"
+  piece = score.read(text) catch _ {
+    expect not line_break.ends_with("\n")
+    return
+  }
+
+  expect piece.parts().map(described) == draft.voices().map(expected_part)
+  expect piece.legend == score.read(draft.text()).legend
+}
+
 test "each practice part is drawn as it was typed, above all the parts that aren't in the pair" (
   draft: Draft,
   width: PageWidth,
