@@ -22,7 +22,8 @@
 - A hole, or a clash with no new stroke, is one finding. One that runs over the end of the cycle is listed at both ends.
 - A dot can't reach across an overline. So a dot above an overline is a low dot of the note right above it, and is refused if there's none.
 - Only a note takes octave dots, on one side only, and the dots in a stack have to be the same sign.
-- An overline with no sign under it is refused, and so are a gong mark in the pair's parts, a tab in the music, and a control character.
+- An overline with no sign under it is refused, and so are a gong mark in the pair's parts, a tab in the music, and a control character outside a comment.
+- Lines end with LF or CR LF. Any other line break, such as a lone CR, is refused if more follows it on the line, even in a comment.
 - A bar line can't have an overline of its own, whether that's typed above it or is a combining mark. A typed overline that also covers a sign may run across one.
 - The same sign may serve in a row and above or below it, but can't have two meanings in a row, or be both a dot and an overline. `:`, `=` and `#` can't be signs.
 - Legend lines may stand anywhere, and only `together` may be repeated. A `#` in the title is part of the title.

@@ -43,8 +43,13 @@ pub fn read(input: [u8]) -> List<Line> {
 fn read_line(whole: Str, number: Int) -> Line {
   claim if succeeds { is_on_line(result, number) }
 
+  // Many editors begin a new line at one of these, and a comment would swallow that line.
+  if first_place(trim_end(whole), number, is_line_break) is some(place) {
+    fail mistake.at(place, "this line break isn't LF or CR LF")
+  }
+
   start = Place { line: number, column: 1 }
-  (line, _) = unicode.split_suffix_where(without_comment(whole), c => c.is_space())
+  line = trim_end(without_comment(whole))
   if line.is_empty() { return :blank }
   if line.char_list().any(c => c != '\t' and c.is_unsafe_to_print()) {
     fail mistake.at(start, "this line has a control character")
@@ -62,6 +67,16 @@ fn read_line(whole: Str, number: Int) -> Line {
   if not is_name(label) { return :stacked(glyphs(line, start)) }
   [name] = unicode.words(label) else fail mistake.at(start, "a part's name must be one word")
   :row(name, glyphs(music, Place { line: number, column: unicode.display_width(label) + 2 }))
+}
+
+fn trim_end(text: Str) -> Str { unicode.split_suffix_where(text, c => c.is_space()).0 }
+
+fn is_line_break(char: Char) -> Bool { char is '\n'..='\r' | '\u{85}' | '\u{2028}' | '\u{2029}' }
+
+fn first_place(line: Str, number: Int, is_wanted: fn(Char) -> Bool) -> Place? {
+  (before, rest) = unicode.split_prefix_where(line, c => not is_wanted(c))
+  if rest.is_empty() { return none }
+  Place { line: number, column: unicode.display_width(before) + 1 }
 }
 
 // Without this, ". : ." would be a part that's named "." and has a rest.

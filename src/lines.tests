@@ -30,6 +30,8 @@ test described {
   ": 1"                      => "stacked :@1 1@3"
   ". : ."                    => "stacked .@1 :@3 .@5"
   "  =="                     => "stacked =@3 =@4"
+  "# one\rtwo"               => "1:6: this line break isn't LF or CR LF"
+  "\u{c}\n# \u{200f}x\r\r\n" => "blank; blank"
   "title = \u{1b}[2J"        => "1:1: this line has a control character"
 }
 
