@@ -56,3 +56,9 @@ expect refusal(["   .\u{305}", "a: 1"]).starts_with("1:4: a combining mark can o
 
 expect refusal(["a: 1", "b: 2", " . : ."])
   .starts_with(`3:4: the legend has no octave dot or overline ":"`)
+
+test "dots that are letters don't begin a row, even with a colon after them" {
+  music = "   _______\na: 1 2 1 2\n   o : . .\nb: 2   ."
+  legend = "cycle=2\npair=a b\nnotes=1 2\nrest=.\nhigh=o\nlow=.\noverline=_"
+  expect read("{music}\n{legend}") fails mistake.Mistake { place: some(Place { line: 3, .. }), .. }
+}
