@@ -62,3 +62,12 @@ test "dots that are letters don't begin a row, even with a colon after them" {
   legend = "cycle=2\npair=a b\nnotes=1 2\nrest=.\nhigh=o\nlow=.\noverline=_"
   expect read("{music}\n{legend}") fails mistake.Mistake { place: some(Place { line: 3, .. }), .. }
 }
+
+const line_pieces: List<Text> = ["o", "T", ".", "'", ":", "=", " ", "\u{307}"]
+
+test "no line of dots, overlines and stray punctuation adds a part or a sign" {
+  legend = "cycle=1\npair=a b\nnotes=1\nrest=. o\nhigh=o\nlow=.\noverline=T"
+  line = "{each(line_pieces)}{each(line_pieces)}{each(line_pieces)}{each(line_pieces)}"
+  score = read("a:1\n{line}\nb: 1\n{legend}") catch _ { return }
+  expect score.parts().map(part => (part.name, part.cells.size)) == [("a", 1), ("b", 1)]
+}
