@@ -24,6 +24,10 @@ pub data Legend {
   overline: List<Char>,
 }
 
+pub fn Legend.is_stacked(self, sign: Char) -> Bool {
+  @high.has(sign) or @low.has(sign) or @overline.has(sign)
+}
+
 // One line of the legend.
 pub data Entry { place: Place, key: Text, value: Text }
 

@@ -80,9 +80,9 @@ fn first_place(line: Str, number: Int, is_wanted: fn(Char) -> Bool) -> Place? {
 }
 
 // Without this, ". : ." would be a part that's named "." and has a rest.
-fn is_name(text: Str) -> Bool {
-  text.char_list().any(c => unicode.is_letter(c) or c.is_digit())
-}
+fn is_name(text: Str) -> Bool { text.char_list().any(makes_a_name) }
+
+pub fn makes_a_name(char: Char) -> Bool { unicode.is_letter(char) or char.is_digit() }
 
 // A title is kept whole, since it may well be "Study #2".
 fn without_comment(line: Str) -> Str {

@@ -85,6 +85,7 @@ fn gather(page: [Line], key: Legend) -> Signs {
 
   claim if succeeds { dots.each_has_one_note(page, result, key) }
 
+  check_row_names(page, key)
   var gathered = signs.read(page, key)
   check_stacked_lines(page, key)
   overlines.gather(edit gathered, page, key)
@@ -197,12 +198,24 @@ fn player(parts: [Part], name: Str) -> Part {
     else fail mistake.anywhere("the pair names {name}, but no row begins with \"{name}:\"")
 }
 
+// A legend's dot may be a letter, and "o : ." mustn't be a part that's named "o" and has a rest.
+fn check_row_names(page: [Line], key: Legend) {
+  for index, line in page {
+    :row(name, _) = line else continue
+    if not name.char_list().any(char => lines.makes_a_name(char) and not key.is_stacked(char)) {
+      fail mistake.at(
+        Place { line: index + 1, column: 1 },
+        "\"{name}\" looks like the legend's dots or overlines, so it can't be a part's name",
+      )
+    }
+  }
+}
+
 fn check_stacked_lines(page: [Line], key: Legend) {
-  known = key.high + key.low + key.overline
   for line in page {
     :stacked(glyphs) = line else continue
     for glyph in glyphs {
-      if not known.has(glyph.char) {
+      if not key.is_stacked(glyph.char) {
         fail mistake.at(
           glyph.place,
           "the legend has no octave dot or overline \"{glyph.char}\". "

@@ -63,6 +63,11 @@ test "dots that are letters don't begin a row, even with a colon after them" {
   expect read("{music}\n{legend}") fails mistake.Mistake { place: some(Place { line: 3, .. }), .. }
 }
 
+test "a part's name may have the legend's dots in it, if it has another letter too" {
+  legend = "cycle=1\npair=polos oa\nnotes=1\nhigh=o"
+  expect read("polos: 1\noa: 1\n{legend}").parts().map(part => part.name) == ["polos", "oa"]
+}
+
 const line_pieces: List<Text> = ["o", "T", ".", "'", ":", "=", " ", "\u{307}"]
 
 test "no line of dots, overlines and stray punctuation adds a part or a sign" {
