@@ -25,14 +25,18 @@ test described {
   "鉦: 1"                    => "鉦 has 1@5"
   "a: 1 \u{307}"             => "1:5: this combining mark isn't on a sign"
   "\u{323}"                  => "1:1: this combining mark isn't on a sign"
-  "a:\t1"                    => "1:1: a tab has no fixed width. Line up with spaces"
+  "a:\t1"                    => "1:3: a tab has no fixed width. Line up with spaces"
   "\na b: 1"                 => "2:1: a part's name must be one word"
   ": 1"                      => "stacked :@1 1@3"
   ". : ."                    => "stacked .@1 :@3 .@5"
   "  =="                     => "stacked =@3 =@4"
   "# one\rtwo"               => "1:6: this line break isn't LF or CR LF"
   "\u{c}\n# \u{200f}x\r\r\n" => "blank; blank"
-  "title = \u{1b}[2J"        => "1:1: this line has a control character"
+  "title = \u{1b}[2J"        => "1:9: this line has a control character"
 }
 
-expect read([0xff]) fails mistake.Mistake { place: none, .. }
+// This is "gendèr" as Latin-1 has it.
+expect read(concat(["a: 1\ngend", [0xe8], "r: 2"])) fails mistake.Mistake {
+  place: some(Place { line: 2, column: 5 }),
+  ..,
+}
