@@ -139,6 +139,38 @@ test "whatever ends a line, with a comment or without, the music is never misrea
   expect piece.legend == score.read(draft.text()).legend
 }
 
+// Splits a page just before the character at a place such as 3:9.
+fn split_at(text: Str, place: Str) -> (Text, Text) {
+  var before = "", after = "", line = 1, column = 0
+  for char in text.chars {
+    if char is not '\u{300}'..='\u{36f}' { column += 1 }
+    if after.is_empty() and "{line}:{column}" != place {
+      before.push_char(char)
+    } else {
+      after.push_char(char)
+    }
+
+    if char == '\n' {
+      line += 1
+      column = 0
+    }
+  }
+
+  (before, after)
+}
+
+test "whatever strays into a row is refused at its own line and column" (draft: Draft, spot: u16) {
+  page = draft.page()
+  places = page.places.values().flat_map(each => each)
+  place = places[spot % places.size]
+  (before, after) = split_at(page.text, place)
+  strays = ["Z", "4", "鉦", "\t", "\r", "\u{0}", "\u{1b}", "\u{200f}"].map(text => copy text.bytes)
+  for stray in strays + [[0xe8], [0xff]] {
+    refusal = score.read(concat([before, stray, after])).first.name catch e { e.text() }
+    expect refusal.cut(' ').0 == "{place}:"
+  }
+}
+
 test "each practice part is drawn as it was typed, above all the parts that aren't in the pair" (
   draft: Draft,
   width: PageWidth,
