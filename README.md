@@ -13,7 +13,8 @@ Build it with `stet build`, which writes tmp/main. Then:
     tmp/main --notes < examples/study.txt            # every note's beat and length, as it was read
 
 It exits with 1 if it printed a check that found something, 2 if the score or an option was refused,
-3 if output was lost, and otherwise 0. A refusal gives the line and column of the mistake.
+3 if output was lost, and otherwise 0. A refusal gives the line and column of the character that's
+wrong, or the start of the line for a mistake in the legend, a part's name or a part's length.
 
 ## Writing a score
 

@@ -34,10 +34,17 @@ spec fn run_along(found: [Glyph], number: Int) -> Bool {
 pub fn read(input: [u8]) -> List<Line> {
   claim if succeeds { is_laid_out(result) }
 
-  text = input.utf8() else fail mistake.anywhere("the score isn't UTF-8 text")
+  text = input.utf8() else fail not_utf8(input)
   var lines = List<Line>()
   for index, line in text.lines() { lines.push(read_line(line, index + 1)) }
   lines
+}
+
+fn not_utf8(input: [u8]) -> mistake.Mistake {
+  end = input.find_invalid_utf8() else panic("the input isn't UTF-8")
+  before = input[..end].utf8_lossy()
+  place = place_after(before.cut_last('\n').1 else before, before.count("\n") + 1)
+  mistake.at(place, "the score isn't UTF-8 text")
 }
 
 fn read_line(whole: Str, number: Int) -> Line {
@@ -51,16 +58,16 @@ fn read_line(whole: Str, number: Int) -> Line {
   start = Place { line: number, column: 1 }
   line = trim_end(without_comment(whole))
   if line.is_empty() { return :blank }
-  if line.char_list().any(c => c != '\t' and c.is_unsafe_to_print()) {
-    fail mistake.at(start, "this line has a control character")
+  if first_place(line, number, c => c != '\t' and c.is_unsafe_to_print()) is some(place) {
+    fail mistake.at(place, "this line has a control character")
   }
 
   if line.cut('=') is (key, some(value)) and is_name(key) and not key.has(':') {
     return :entry(Entry { place: start, key: unicode.trim(key), value: unicode.trim(value) })
   }
 
-  if line.has('\t') {
-    fail mistake.at(start, "a tab has no fixed width. Line up with spaces")
+  if first_place(line, number, c => c == '\t') is some(place) {
+    fail mistake.at(place, "a tab has no fixed width. Line up with spaces")
   }
 
   (label, some(music)) = line.cut(':') else return :stacked(glyphs(line, start))
@@ -75,8 +82,11 @@ fn is_line_break(char: Char) -> Bool { char is '\n'..='\r' | '\u{85}' | '\u{2028
 
 fn first_place(line: Str, number: Int, is_wanted: fn(Char) -> Bool) -> Place? {
   (before, rest) = unicode.split_prefix_where(line, c => not is_wanted(c))
-  if rest.is_empty() { return none }
-  Place { line: number, column: unicode.display_width(before) + 1 }
+  if rest.is_empty() { none } else { place_after(before, number) }
+}
+
+fn place_after(start_of_line: Str, number: Int) -> Place {
+  Place { line: number, column: unicode.display_width(start_of_line) + 1 }
 }
 
 // Without this, ". : ." would be a part that's named "." and has a rest.
