@@ -111,6 +111,8 @@ The proofs begin once the text has been sorted into lines, each character has it
 legend has been read. They end before anything is drawn or printed. Between those, for every score
 that's accepted, it's proved that:
 - Each sign in a row means what the legend says. No dot adds, removes or changes a rest.
+- All that's typed above or below the rows is one of the legend's dots or overlines, with no combining
+  mark on it.
 - Each stack of typed dots touches exactly one note. A note's octave is the number of dots that are
   stacked on it or combined with it, upward for high ones and downward for low ones.
 - A sign lasts exactly a beat, halved once for each overline that's typed above it in its column or

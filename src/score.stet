@@ -72,6 +72,13 @@ spec fn is_gathered(glyph: Glyph, found: Sign?, page: [Line], key: Legend) -> Bo
       == signs.overline_marks(glyph) + overlines.typed_above(place.line, place.column, page, key)
 }
 
+spec fn is_well_stacked(line: Line, key: Legend) -> Bool {
+  :stacked(glyphs) = line else return true
+  every glyph in glyphs {
+    (key.high + key.low + key.overline).has(glyph.char) and glyph.marks.is_empty()
+  }
+}
+
 // Finds the signs of the parts' rows, and counts the dots and overlines of each.
 fn gather(page: [Line], key: Legend) -> Signs {
   proved require lines.is_laid_out(page)
@@ -84,6 +91,11 @@ fn gather(page: [Line], key: Legend) -> Signs {
   }
 
   claim if succeeds { dots.each_has_one_note(page, result, key) }
+
+  // Nothing between the rows is passed over, such as a dot that the legend doesn't have.
+  claim if succeeds {
+    every line in page { is_well_stacked(line, key) }
+  }
 
   check_row_names(page, key)
   var gathered = signs.read(page, key)
@@ -212,6 +224,8 @@ fn check_row_names(page: [Line], key: Legend) {
 }
 
 fn check_stacked_lines(page: [Line], key: Legend) {
+  claim succeeds == every line in page { is_well_stacked(line, key) }
+
   for line in page {
     :stacked(glyphs) = line else continue
     for glyph in glyphs {
