@@ -13,8 +13,9 @@ Build it with `stet build`, which writes tmp/main. Then:
     tmp/main --notes < examples/study.txt            # every note's beat and length, as it was read
 
 It exits with 1 if it printed a check that found something, 2 if the score or an option was refused,
-3 if output was lost, and otherwise 0. A refusal gives the line and column of the character that's
-wrong, or the start of the line for a mistake in the legend, a part's name or a part's length.
+3 if output was lost, 141 if a pipe's reader stopped early, and otherwise 0. A refusal gives the line
+and column of the character that's wrong, or the start of the line for a mistake in the legend, a
+part's name or a part's length.
 
 ## Writing a score
 
@@ -127,7 +128,9 @@ that's accepted, it's proved that:
   and no other. It rests exactly when both players are silent, and otherwise some note rings.
 
 Only tested:
-- Sorting the lines, finding the columns, and reading the legend, with its cycle and its list.
+- Splitting and sorting the lines, and so that a line of dots is never taken for a part's row, or for
+  more of a comment.
+- Finding the columns, and reading the legend, with its cycle and its list.
 - That a well-written score is accepted, that a typed overline with no sign under it is refused, and
   what each refusal says.
 - Where one finding ends and the next begins, and the places that it names.
@@ -135,8 +138,9 @@ Only tested:
 
 The tests generate scores with different legends, layouts and page widths, and up to four parts beside
 the pair, in rhythms down to an eighth of a beat. They read each row of the melody and of the practice
-parts back by its columns, and compare those, the check and the list of notes with a plain model. The
-built program is run on a score of 20,000 beats, and on a sign with 30 overlines.
+parts back by its columns, and compare those, the check and the list of notes with a plain model. They
+also give those scores comments, other line endings and stray characters. The built program is run on
+a score of 20,000 beats, and on a sign with 30 overlines.
 
 Checked at run time: it isn't proved that the program never panics. An overflow or an index that's out
 of range would stop it, and not give a wrong answer.
