@@ -1,41 +1,52 @@
 # Notes
 
 ## Open questions about the spec
-- **Whose is a dot that's typed between two notes?** It could lower the upper note or raise the lower one. The score is refused, and a blank line between the rows settles it.
-- **May a high dot stand above a note's overlines?** Here a dot can't reach across an overline. So one that's typed there is a low dot of the note right above it, with no warning, and is refused only if there's no such note. The other way is to refuse it whenever there's a note under the overlines too, which would ask for a blank line between most rows.
-- **Does a held note count as sounding?** Here it does. It fills a hole, and a partner's note against it has to be on the composer's list.
-- **How wide is an entry on the composer's list?** It covers those two notes in exactly those octaves, whichever player has which. Unisons and octaves have to be listed too.
-- **Where does the cycle begin?** Gamelan counting leans on the end of a group, and the spec doesn't say how to count. The first sign of a part is at beat 1, and a sign lasts from where it's struck. A gong that closes the cycle is written on its last beat.
-- **Is a hole or a clash that runs over the end of the cycle one finding or two?** Here it's listed at both ends, and counted twice. It could be listed once, where it begins.
-- **May a combining overline run across a space or a bar line?** Here it's refused, though a typed overline may. It could be passed over where it joins two overlined signs.
-- **Should practice parts keep the composer's bar lines?** Here they're left out, and the music is spaced by its beats.
+There are none.
 
 ## Rules that must always hold
 1. An octave dot belongs to exactly one note, and is never read as a rest.
 2. Durations are exact: each overline halves one, and nothing is rounded.
-3. Every part fills the gong cycle exactly, or the score is refused.
+3. Every part fills the gong cycle exactly, or the score is refused. In a section, that is the section's cycle.
 4. Only my own list decides which notes may sound together.
-5. I'm told of every hole and every unlisted pair of notes, and of none that isn't there.
+5. I'm told of every hole and every unlisted pair of notes that's heard when the piece is played in its order, at every join and repeat, and of none that isn't.
 6. The combined melody has every note that either player strikes, at its time, and no other.
 7. A practice part says just what I wrote for that player.
 
 ## Other rules
 - Time comes from the signs alone. Rows of different parts don't have to line up.
+- The first sign of a part is at beat 1, and a sign lasts from where it's struck. A gong that closes the cycle is written on its last beat.
+- A dot that could lower the note above it or raise the note below it is refused. A blank line between the rows settles it.
+- A dot can't reach across an overline. One that's typed above an overline is a low dot of the note right above it, with no warning, and is refused if there's no such note.
+- A held note counts as sounding. It fills a hole, and a partner's note against it has to be on the composer's list.
+- An entry on the composer's list covers those two notes in exactly those octaves, whichever player has which. Unisons and octaves have to be listed too.
 - Only the pair is checked. The slower part neither fills a hole nor makes a clash.
-- A hold after a rest is more rest. A hold at the start of a part carries on from the end of the cycle. A part with nothing but holds is refused.
-- A hole, or a clash with no new stroke, is one finding.
+- A hold after a rest is more rest. A score with no sections loops, so there a hold at the start of a part carries on from the end of the cycle. A part with nothing but holds is refused.
+- A hole, or a clash with no new stroke, is one finding. One that runs over the end of the cycle is listed at both ends, and counted twice.
 - A line with only a comment counts as a blank line, so it parts a dot or an overline from its row.
 - Only a note takes octave dots, on one side only, and the dots in a stack have to be the same sign.
 - An overline with no sign under it is refused, and so are a gong mark in the pair's parts, a tab in the music, and a control character outside a comment.
 - Lines end with LF or CR LF. Any other line break, such as a lone CR, is refused if more follows it on the line, even in a comment.
-- A bar line can't have an overline of its own, whether that's typed above it or is a combining mark. A typed overline that also covers a sign may run across one.
+- A bar line can't have an overline of its own, whether that's typed above it or is a combining mark. A typed overline that also covers a sign may run across one. A combining overline can't run across a space or a bar line.
 - The same sign may serve in a row and above or below it, but can't have two meanings in a row, or be both a dot and an overline. `:`, `=` and `#` can't be signs.
 - A part's name needs a digit, or a letter that the legend doesn't use as a dot or an overline. Names have to match character for character, in case and in how an accent is typed.
-- Legend lines may stand anywhere, and only `together` may be repeated. A `#` in the title is part of the title.
+- Legend lines may stand anywhere, and only `together` and `section` may be repeated. A `#` in the title is part of the title.
 - A sign may have up to 30 overlines, and a cycle up to 2^32 beats, so that every time can be counted exactly. More is refused.
 - Reading stops at the first mistake, and nothing else is printed.
-- Music is printed with the legend's first sign for each meaning, or with combining marks where it has none. If it has no hold, the melody uses `-`, or `=` if that's taken.
+- Music is printed with the legend's first sign for each meaning, or with combining marks where it has none. If it has no hold, the melody uses `-`, or `=` if that's taken. If it has no rest, and a piece begins in silence, the melody uses the first of `.`, `0` and `=` that isn't taken.
 - A hold in the melody means that nobody strikes and some note still rings, which needn't be the last one struck.
 - In the melody the players go by their initials, or by a and b if those wouldn't tell them apart.
-- A practice part is drawn above all the parts that aren't in the pair, and without the partner's.
+- A practice part is drawn above all the parts that aren't in the pair, and without the partner's. Bar lines are left out, and the music is spaced by its beats.
 - Lines of music are 80 columns wide unless `--width` says otherwise. A beat is never split, even if it's wider than that.
+
+### Sections
+- `section = NAME` begins a section, with the rows from there to the next such line. `section = NAME 7+1/2` gives it its own cycle. Otherwise it has the legend's `cycle`, which is needed only then. A name is one word without `*`. The rest of the legend serves all sections.
+- The rules on a part's length, and on nothing but holds, apply in each section. Both of the pair must be in every section. Any other part may be left out, and is silent there.
+- One line such as `order = a*2 b*4 a` says how the piece is played. A count is 1 to 999. Without that line, each section is played once, as written. The piece doesn't loop, even if it has just one section.
+- A hold that begins a section carries on what that part was sounding just before. That's silence at the piece's start, and after a section that leaves the part out.
+- These are refused, with the place and the section's name: a section that breaks these rules, a name used twice, a row above the first section, a bad count, an order that names an unknown section or leaves one out, an order in a score with no sections, and a piece longer than a cycle may be.
+- The check has two more columns, `section` and `when`. Beats count from the section's start, and a finding ends with its section at the latest. One that's the same in all its columns at every playing of its section is listed once, as `always`. Any other is listed once for each way of entering that gives it: `at the start`, or `after NAME`.
+- The check's rows go by section as written, then by beat, then `at the start` first and the others as their sections are written. The heading counts rows.
+- The melody and practice parts draw each section once, in written order, under `Section NAME`, laid out as a score of its own would be. The melody and its marks show the section's first playing.
+- A line `Order:` comes right under the heading, or under the melody's key. It has the order's words as they were typed, with single spaces, or else the sections' names.
+- Parts outside the pair keep one order throughout, that of their first rows. A part has no row where it's left out, and its own practice part has `tacet` there.
+- `--notes` lists each part through the whole piece as it's played, with beats counted from the piece's start. A note's length runs through its holds across joins, and stops at the piece's end.
