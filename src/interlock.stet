@@ -2,9 +2,8 @@
 import ./beats { Ticks }
 import ./legend { Chord }
 import ./mistake { Place }
-import ./part { Cell }
+import ./part { Cell, Part }
 import ./pitch { Pitch }
-import ./score { Score }
 import ./weave { Span }
 
 pub type Trouble = hole | clash(first: Pitch, second: Pitch)
@@ -45,13 +44,14 @@ spec fn is_during(cell: Cell, time: Int) -> Bool { cell.start <= time < cell.end
 
 spec fn covers(finding: Finding, time: Int) -> Bool { finding.start <= time < finding.end }
 
-pub fn findings(score: Score) -> List<Finding> {
-  claim every finding in result { finding.start < finding.end <= score.legend.cycle }
+pub fn findings(first: Part, second: Part, together: [Chord]) -> List<Finding> {
+  require first.cycle == second.cycle
+  claim every finding in result { finding.start < finding.end <= first.cycle }
   claim every k in 1..result.size { result[k - 1].end <= result[k].start }
 
   // At every instant, any trouble is reported, and whatever is reported is the trouble.
-  claim every a in score.first.cells, b in score.second.cells {
-    trouble = judge(a.sound, b.sound, score.legend.together)
+  claim every a in first.cells, b in second.cells {
+    trouble = judge(a.sound, b.sound, together)
     every time: Int {
       if is_during(a, time) and is_during(b, time) {
         (trouble is none or any finding in result { covers(finding, time) })
@@ -62,7 +62,7 @@ pub fn findings(score: Score) -> List<Finding> {
     }
   }
 
-  in_spans(weave.spans(score.first, score.second), score.legend.together)
+  in_spans(weave.spans(first, second), together)
 }
 
 // Trouble that goes on with no new stroke is one finding, however many signs it's written with.

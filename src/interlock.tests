@@ -1,7 +1,9 @@
 import ./samples
 
 fn found(cycle: Str, music: [Str]) -> List<Text> {
-  findings(samples.score_of(cycle, music)).map(finding => {
+  score = samples.score_of(cycle, music)
+  section = samples.only_section(score)
+  findings(section.first, section.second, score.legend.together).map(finding => {
     what = match finding.trouble {
       :hole => "hole"
       :clash(first, second) => "{first.text()}+{second.text()}"

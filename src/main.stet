@@ -27,17 +27,19 @@ const exit_output_lost: u8 = 3
 
 data Output { text: Text, has_findings: Bool }
 
-// If no section is asked for, the command prints all but the list of notes.
-fn with_usual_sections(options: Options, piece: Score) -> Options {
+// If no report is asked for, the command prints all but the list of notes.
+fn with_usual_reports(options: Options, piece: Score) -> Options {
   if options.melody or options.check or options.notes or not options.practice.is_empty() {
     return options
   }
 
-  Options { ..options, melody: true, practice: [piece.first.name, piece.second.name], check: true }
+  pair: List<Text> = [piece.legend.first_player, piece.legend.second_player]
+  Options { ..options, melody: true, practice: pair, check: true }
 }
 
-fn sections(piece: Score, options: Options) -> Output {
-  findings = interlock.findings(piece)
+fn reports(piece: Score, options: Options) -> Output {
+  only = piece.sections[0]
+  findings = interlock.findings(only.first, only.second, piece.legend.together)
   has_music = options.melody or not options.practice.is_empty()
 
   var texts = List<Text>()
@@ -46,9 +48,7 @@ fn sections(piece: Score, options: Options) -> Output {
     texts.push(report.combined_melody(piece, findings, options.width))
   }
 
-  for name in options.practice {
-    texts.push(report.practice(piece, piece.part(name), options.width))
-  }
+  for name in options.practice { texts.push(report.practice(piece, name, options.width)) }
 
   if options.notes { texts.push(report.timed_notes(piece)) }
   if options.check { texts.push(report.check(piece, findings)) }
@@ -72,7 +72,7 @@ fn main() -> u8 {
   }
 
   piece = score.read(input) catch e { return complain(exit_refused, located(e, options.file)) }
-  output = sections(piece, with_usual_sections(options, piece)) catch e {
+  output = reports(piece, with_usual_reports(options, piece)) catch e {
     return complain(exit_refused, located(e, options.file))
   }
 

@@ -2,7 +2,6 @@
 import ./beats { Ticks }
 import ./part { Cell, Part }
 import ./pitch { Pitch }
-import ./score { Score }
 import ./weave { Span }
 
 // `first` and `second` are what each player strikes as the step begins. A step with neither is a
@@ -15,18 +14,20 @@ spec fn strikes(part: Part, time: Int, pitch: Pitch) -> Bool {
   any cell in part.cells { cell.start == time and cell.written.action == :strike(pitch) }
 }
 
-pub fn combine(score: Score) -> List<Step> {
+pub fn combine(first: Part, second: Part) -> List<Step> {
+  require first.cycle == second.cycle
+
   // The melody fills the cycle.
-  claim fills(result, score.legend.cycle)
+  claim fills(result, first.cycle)
 
   // It has each note that either player strikes, at its time and as that player's.
-  claim every cell in score.first.cells {
+  claim every cell in first.cells {
     if cell.written.action is :strike(pitch) {
       any step in result { step.start == cell.start and step.first == pitch }
     }
   }
 
-  claim every cell in score.second.cells {
+  claim every cell in second.cells {
     if cell.written.action is :strike(pitch) {
       any step in result { step.start == cell.start and step.second == pitch }
     }
@@ -34,15 +35,15 @@ pub fn combine(score: Score) -> List<Step> {
 
   // It has no other note.
   claim every step in result {
-    if step.first is some(pitch) { strikes(score.first, step.start, pitch) }
+    if step.first is some(pitch) { strikes(first, step.start, pitch) }
   }
 
   claim every step in result {
-    if step.second is some(pitch) { strikes(score.second, step.start, pitch) }
+    if step.second is some(pitch) { strikes(second, step.start, pitch) }
   }
 
   // At every instant, it rests if both players are silent, and otherwise some note rings.
-  claim every a in score.first.cells, b in score.second.cells, step in result {
+  claim every a in first.cells, b in second.cells, step in result {
     if is_during_both(step, a, b) {
       step.is_sounding == (a.sound is not none or b.sound is not none)
     }
@@ -53,7 +54,7 @@ pub fn combine(score: Score) -> List<Step> {
     if step.is_struck() { step.is_sounding }
   }
 
-  joined(weave.spans(score.first, score.second))
+  joined(weave.spans(first, second))
 }
 
 // Says whether there's an instant that's in the step and in both signs.

@@ -1,7 +1,8 @@
 import ./samples
 
 fn combined(cycle: Str, music: [Str]) -> Text {
-  combine(samples.score_of(cycle, music))
+  section = samples.section_of(cycle, music)
+  combine(section.first, section.second)
     .map(step => {
       notes = "{step.first?.text() else ""}/{step.second?.text() else ""}"
       "{if step.is_sounding { notes } else { "silence" }} for {beats.fraction(step.end - step.start)}"

@@ -1,9 +1,10 @@
-// The sections of text that the command prints.
+// The reports that the command prints.
 import unicode
 import ./beats { Ticks }
 import ./interlock { Finding }
 import ./legend { Legend }
 import ./melody { Step }
+import ./mistake
 import ./part { Action, Part }
 import ./pitch { Pitch }
 import ./score { Score }
@@ -12,7 +13,7 @@ import ./staff { Row, Symbol }
 // Lists each note as it was read, so that the composer can see where a dot or an overline went.
 pub fn timed_notes(score: Score) -> Text {
   var rows: List<List<Text>> = [["part", "note", "beat", "length", "written at"]]
-  for each in score.parts() { rows.append(note_rows(each)) }
+  for each in score.sections[0].parts() { rows.append(note_rows(each)) }
   "Timed notes\n\n{unicode.format_table(rows, [])}"
 }
 
@@ -29,8 +30,8 @@ fn note_rows(part: Part) -> List<List<Text>> {
 }
 
 pub fn check(score: Score, findings: [Finding]) -> Text {
-  first = score.first.name
-  second = score.second.name
+  first = score.legend.first_player
+  second = score.legend.second_player
   holes = findings.count(finding => finding.trouble == :hole)
   clashes = findings.size - holes
   heading = "Check of {first} and {second}: "
@@ -55,10 +56,17 @@ pub fn check(score: Score, findings: [Finding]) -> Text {
 }
 
 // Draws one part above those that the pair plays against, such as the slower part and the gongs.
-pub fn practice(score: Score, part: Part, width: Int) -> Text {
-  under = score.others.filter(other => other.name != part.name)
+pub fn practice(score: Score, name: Str, width: Int) -> Text {
+  section = score.sections[0]
+  parts = section.parts()
+  part = parts.first_where(each => each.name == name) else {
+    names = score.part_names().keys().join(", ")
+    fail mistake.anywhere("there's no part \"{name}\". The parts are {names}")
+  }
+
+  under = section.others.filter(other => other.name != name)
   rows = ([part] + under).map(each => as_written(each, score.legend))
-  "Practice part for {part.name}\n\n{staff.draw(rows, score.legend, width)}"
+  "Practice part for {part.name}\n\n{staff.draw(rows, section.cycle, score.legend, width)}"
 }
 
 fn as_written(part: Part, legend: Legend) -> Row {
@@ -75,8 +83,9 @@ const clash_mark: Char = '!'
 
 // Draws the pair's melody, with who plays each note and where the findings are.
 pub fn combined_melody(score: Score, findings: [Finding], width: Int) -> Text {
-  steps = melody.combine(score)
-  (first_mark, second_mark) = player_marks(score.first.name, score.second.name)
+  section = score.sections[0]
+  steps = melody.combine(section.first, section.second)
+  (first_mark, second_mark) = player_marks(section.first.name, section.second.name)
 
   var partner = List<Symbol>(), players = List<Symbol>()
   for step in steps {
@@ -101,10 +110,10 @@ pub fn combined_melody(score: Score, findings: [Finding], width: Int) -> Text {
     Row { label: "player", symbols: players },
     Row { label: "check", symbols: troubles },
   ]
-  under = score.others.map(other => as_written(other, score.legend))
-  key = "{first_mark} {score.first.name}, {second_mark} {score.second.name}, {both_mark} both, "
+  under = section.others.map(other => as_written(other, score.legend))
+  key = "{first_mark} {section.first.name}, {second_mark} {section.second.name}, {both_mark} both, "
     + "{staff.hold_sign(score.legend)} still ringing, {hole_mark} hole, {clash_mark} clash"
-  "Combined melody\n{key}\n\n{staff.draw(rows + under, score.legend, width)}"
+  "Combined melody\n{key}\n\n{staff.draw(rows + under, section.cycle, score.legend, width)}"
 }
 
 fn mark(start: Ticks, sign: Char) -> Symbol { Symbol { start, pitch: Pitch { sign } } }

@@ -2,7 +2,7 @@
 // cycle in eighths of a beat. The model calls nothing of the program's.
 import ./drafts { Draft, Page, Spelling, Typed, Voice, names }
 import ./drawings { Drawn, Marks }
-import ./samples
+import ./samples { only_section }
 
 type PageWidth = Int where 1 <= it <= 60
 
@@ -50,6 +50,11 @@ fn described(part: Part) -> Text {
   "{part.name}: {signs.join(", ")}"
 }
 
+fn findings_of(piece: Score) -> List<Finding> {
+  section = only_section(piece)
+  interlock.findings(section.first, section.second, piece.legend.together)
+}
+
 fn action_name(action: Action) -> Text {
   match action {
     :strike(pitch) => pitch.text()
@@ -91,22 +96,22 @@ test "typed music is read as it was meant, and its practice parts read back the 
 ) {
   piece = score.read(draft.text())
   expected = draft.voices().map(expected_part)
-  expect piece.parts().map(described) == expected
+  expect only_section(piece).parts().map(described) == expected
 
   // Both practice parts have the other parts under them, so the second's copies get new names.
-  var second_part = practice(piece, piece.second, width)
-  for other in piece.others {
+  var second_part = practice(piece, "b", width)
+  for other in only_section(piece).others {
     second_part = second_part.replace("\n{other.name}:", "\n{other.name.upper_ascii()}:")
   }
 
   // The parts are also drawn right under one another, to try the dots between them.
-  rows = piece.parts().map(each => as_written(each, piece.legend))
+  rows = only_section(piece).parts().map(each => as_written(each, piece.legend))
   drawing = each(
-    as_music(practice(piece, piece.first, width)) + as_music(second_part),
-    as_music("\n{staff.draw(rows, piece.legend, width)}"),
+    as_music(practice(piece, "a", width)) + as_music(second_part),
+    as_music("\n{staff.draw(rows, only_section(piece).cycle, piece.legend, width)}"),
   )
   again = score.read("{drawing.join("\n")}\n{draft.legend()}")
-  expect again.parts().map(described).first_items(expected.size) == expected
+  expect only_section(again).parts().map(described).first_items(expected.size) == expected
 }
 
 // All that Unicode counts as the end of a line.
@@ -135,7 +140,7 @@ test "whatever ends a line, with a comment or without, the music is never misrea
     return
   }
 
-  expect piece.parts().map(described) == draft.voices().map(expected_part)
+  expect only_section(piece).parts().map(described) == draft.voices().map(expected_part)
   expect piece.legend == score.read(draft.text()).legend
 }
 
@@ -166,7 +171,7 @@ test "whatever strays into a row is refused at its own line and column" (draft: 
   (before, after) = split_at(page.text, place)
   strays = ["Z", "4", "鉦", "\t", "\r", "\u{0}", "\u{1b}", "\u{200f}"].map(text => copy text.bytes)
   for stray in strays + [[0xe8], [0xff]] {
-    refusal = score.read(concat([before, stray, after])).first.name catch e { e.text() }
+    refusal = score.read(concat([before, stray, after])).legend.first_player catch e { e.text() }
     expect refusal.cut(' ').0 == "{place}:"
   }
 }
@@ -180,7 +185,7 @@ test "each practice part is drawn as it was typed, above all the parts that aren
   signs = draft.printed_signs()
   for voice in voices {
     shown = [voice] + voices[2..].filter(other => other != voice)
-    drawing = practice(piece, piece.part(voice.name), width)
+    drawing = practice(piece, voice.name, width)
     expect drawings.read(drawing, labels(shown), marks(signs)).values()
       == shown.map(each => expected_row(each, signs))
   }
@@ -188,7 +193,7 @@ test "each practice part is drawn as it was typed, above all the parts that aren
 
 test "a line of music is too wide only if it has just one beat" (draft: Draft, width: PageWidth) {
   piece = score.read(draft.text())
-  drawing = each(combined_melody(piece, [], width), practice(piece, piece.first, width))
+  drawing = each(combined_melody(piece, [], width), practice(piece, "a", width))
   var beat_count = 0
   for line in drawing.lines() {
     if line.starts_with("beat ") { beat_count = line.words().count() - 1 }
@@ -197,7 +202,7 @@ test "a line of music is too wide only if it has just one beat" (draft: Draft, w
 }
 
 test "the findings agree with the model in every eighth" (draft: Draft) {
-  findings = interlock.findings(score.read(draft.text()))
+  findings = findings_of(score.read(draft.text()))
   voices = draft.voices()
   (x, y) = (played(voices[0].music), played(voices[1].music))
   for at in 0..x.size {
@@ -229,7 +234,7 @@ fn heard(melody: [Drawn], signs: Spelling) -> List<Text> {
 test "every row of the melody that's drawn agrees with the model" (draft: Draft, width: PageWidth) {
   piece = score.read(draft.text())
   voices = draft.voices()
-  drawing = combined_melody(piece, interlock.findings(piece), width)
+  drawing = combined_melody(piece, findings_of(piece), width)
   signs = draft.printed_signs()
   rows = drawings.read(drawing, melody_labels + labels(voices[2..]), marks(signs))
   expect rows.values()[melody_labels.size..] == voices[2..].map(each => expected_row(each, signs))
@@ -313,7 +318,7 @@ test "the check that's printed agrees with the model" (draft: Draft) {
   }
 
   piece = score.read(page.text)
-  printed = table_lines(check(piece, interlock.findings(piece)))
+  printed = table_lines(check(piece, findings_of(piece)))
   counts = "{holes.with_noun("hole", "holes")}, {(rows.size - holes).with_noun("clash", "clashes")}"
   expect printed[0] == "Check of a and b: {counts}"
   expect printed[min(3, printed.size)..] == rows

@@ -1,7 +1,7 @@
 // What the tests of several modules share.
 import ./legend { Legend }
 import ./lines { Line }
-import ./score { Score }
+import ./score { Score, Section }
 import ./signs { Signs }
 
 // This goes after a test's music, so that the music begins on line 1.
@@ -36,4 +36,12 @@ pub fn described(signs: Signs) -> Text {
 // Reads a score whose pair is a and b.
 pub fn score_of(cycle: Str, music: [Str]) -> Score {
   score.read("{music.join("\n")}\n{signs_legend}\ncycle = {cycle}")
+}
+
+// Reads a score that's a single cycle.
+pub fn section_of(cycle: Str, music: [Str]) -> Section { only_section(score_of(cycle, music)) }
+
+pub fn only_section(whole: Score) -> Section {
+  [section] = whole.sections else panic("the score has several sections")
+  section
 }

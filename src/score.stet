@@ -1,5 +1,5 @@
 // Reads a whole score, from its text to timed parts.
-import ./beats { Overlines }
+import ./beats { Cycle, Overlines }
 import ./dots
 import ./legend { Entry, Legend }
 import ./lines { Glyph, Line }
@@ -9,25 +9,30 @@ import ./part { Action, Part, Written }
 import ./pitch { Pitch }
 import ./signs { Sign, Signs }
 
-// `first` and `second` are the pair. The others, such as a slower part and the gongs, go under it.
-pub type Score {
-  pub readonly legend: Legend,
+// One gong cycle of music. `first` and `second` are the pair. The others, such as a slower part and
+// the gongs, go under it.
+pub type Section {
+  pub readonly cycle: Cycle,
   pub readonly first: Part,
   pub readonly second: Part,
   pub readonly others: List<Part>,
 }
-  // Every part fills the cycle that the legend states.
-  claim @first.cycle == @legend.cycle and @second.cycle == @legend.cycle
-  claim every other in @others { other.cycle == @legend.cycle }
+  // Every part fills the section's cycle.
+  claim @first.cycle == @cycle and @second.cycle == @cycle
+  claim every other in @others { other.cycle == @cycle }
 
-pub fn Score.parts(self) -> List<Part> { [@first, @second] + @others }
+pub fn Section.parts(self) -> List<Part> { [@first, @second] + @others }
 
-pub fn Score.part(self, name: Str) -> Part {
-  all = @parts()
-  all.first_where(each => each.name == name) else {
-    names = all.map(each => each.name).join(", ")
-    fail mistake.anywhere("there's no part \"{name}\". The parts are {names}")
+pub type Score { pub readonly legend: Legend, pub readonly sections: List<Section> }
+
+// Returns the pair's names, and then the others in the order of their first rows.
+pub fn Score.part_names(self) -> Set<Text> {
+  var names = Set.of([@legend.first_player, @legend.second_player])
+  for section in @sections {
+    for other in section.others { names.add(other.name) }
   }
+
+  names
 }
 
 // One line of a part. A long part has several, which are played one after another.
@@ -39,15 +44,23 @@ pub fn read(input: [u8]) -> Score {
       and legend.read(entries(page)) returns key
       and gather(page, key) returns gathered
       and result.legend == key
-      and has_the_parts(result, page)
-      and every each in [result.first, result.second] + result.others {
-        is_as_typed(written(each), typed_places(page, each.name, gathered), gathered)
-      }
+      and result.sections is [only]
+      and only.cycle == key.cycle
+      and is_read_from(only, page, gathered, key)
   }
 
   page = lines.read(input)
   key = legend.read(entries(page))
-  assemble(rows(page, gather(page, key), key), key)
+  only = assemble(rows(page, gather(page, key), key), key.cycle, key)
+  Score { legend: key, sections: [only] }
+}
+
+// The section has the parts that are typed on these lines, with all their signs and no others.
+spec fn is_read_from(section: Section, typed: [Line], gathered: Signs, key: Legend) -> Bool {
+  has_the_parts(section, typed, key)
+    and every each in [section.first, section.second] + section.others {
+      is_as_typed(written(each), typed_places(typed, each.name, gathered), gathered)
+    }
 }
 
 fn entries(page: [Line]) -> List<Entry> {
@@ -106,16 +119,16 @@ fn gather(page: [Line], key: Legend) -> Signs {
 }
 
 // The pair is the one that the legend names, and each other name that begins a row has one part.
-spec fn has_the_parts(score: Score, page: [Line]) -> Bool {
-  pair = [score.legend.first_player, score.legend.second_player]
-  [score.first.name, score.second.name] == pair
+spec fn has_the_parts(section: Section, page: [Line], key: Legend) -> Bool {
+  pair = [key.first_player, key.second_player]
+  [section.first.name, section.second.name] == pair
     and (every line in page {
       if line is :row(name, _) {
-        pair.has(name) or any other in score.others { other.name == name }
+        pair.has(name) or any other in section.others { other.name == name }
       }
     })
-    and (every other in score.others { not pair.has(other.name) })
-    and are_distinct(score.others)
+    and (every other in section.others { not pair.has(other.name) })
+    and are_distinct(section.others)
 }
 
 spec fn are_distinct(parts: [Part]) -> Bool {
@@ -158,18 +171,18 @@ spec fn signs_of(all_rows: [Row], name: Str) -> [Written] {
   all_rows.filter(row => row.name == name).flat_map(row => row.signs)
 }
 
-fn assemble(all_rows: [Row], take key: Legend) -> Score {
+fn assemble(all_rows: [Row], cycle: Cycle, key: Legend) -> Section {
   claim if succeeds {
-    result.legend == old key
-      and result.first.name == result.legend.first_player
-      and result.second.name == result.legend.second_player
-      and (every other in result.others { not is_player(other.name, result.legend) })
+    result.cycle == cycle
+      and result.first.name == key.first_player
+      and result.second.name == key.second_player
+      and (every other in result.others { not is_player(other.name, key) })
       and are_distinct(result.others)
   }
 
   claim if succeeds {
     every row in all_rows {
-      is_player(row.name, result.legend) or any other in result.others { other.name == row.name }
+      is_player(row.name, key) or any other in result.others { other.name == row.name }
     }
   }
 
@@ -182,7 +195,7 @@ fn assemble(all_rows: [Row], take key: Legend) -> Score {
   groups = all_rows.group_by(row => row.name)
   var parts = List<Part>()
   for name, part_rows in groups {
-    invariant every each in parts { each.cycle == key.cycle }
+    invariant every each in parts { each.cycle == cycle }
     invariant every each in parts { written(each) == signs_of(all_rows, each.name) }
     invariant every each in parts { not _rest.has(each.name) }
     invariant are_distinct(parts)
@@ -190,14 +203,14 @@ fn assemble(all_rows: [Row], take key: Legend) -> Score {
       _rest.has(row.name) or any each in parts { each.name == row.name }
     }
 
-    parts.push(timed(name, part_rows, key))
+    parts.push(timed(name, part_rows, cycle))
   }
 
-  Score {
+  Section {
+    cycle,
     first: player(parts, key.first_player),
     second: player(parts, key.second_player),
     others: parts.filter(each => not is_player(each.name, key)),
-    legend: key,
   }
 }
 
@@ -312,15 +325,15 @@ fn finished(sign: Sign, place: Place) -> Written {
   Written { place, action, overlines: count }
 }
 
-fn timed(name: Str, part_rows: [Row], key: Legend) -> Part {
-  claim if succeeds { result.name == name and result.cycle == key.cycle }
+fn timed(name: Str, part_rows: [Row], cycle: Cycle) -> Part {
+  claim if succeeds { result.name == name and result.cycle == cycle }
   claim if succeeds { written(result) == part_rows.flat_map(row => row.signs) }
 
-  Part(name, part_rows.flat_map(row => row.signs), key.cycle) catch misfit {
+  Part(name, part_rows.flat_map(row => row.signs), cycle) catch misfit {
     problem = match misfit {
       :only_holds => "has nothing but holds"
       :wrong_length(total) =>
-        "lasts {beats.length(total)}, but the cycle is {beats.length(key.cycle)}{by_row(part_rows)}"
+        "lasts {beats.length(total)}, but the cycle is {beats.length(cycle)}{by_row(part_rows)}"
     }
 
     fail mistake.at(Place { line: part_rows[0].line, column: 1 }, "{name} {problem}")

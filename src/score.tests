@@ -1,8 +1,8 @@
-import ./samples
+import ./samples { only_section }
 
 fn timed_notes(cycle: Str, music: [Str]) -> Text {
-  score = samples.score_of(cycle, music) catch e { return e.text() }
-  score.parts().map(each => "{each.name}: {strikes(each).join(" ")}").join("; ")
+  section = samples.section_of(cycle, music) catch e { return e.text() }
+  section.parts().map(each => "{each.name}: {strikes(each).join(" ")}").join("; ")
 }
 
 fn strikes(each: Part) -> List<Text> {
@@ -65,7 +65,8 @@ test "dots that are letters don't begin a row, even with a colon after them" {
 
 test "a part's name may have the legend's dots in it, if it has another letter too" {
   legend = "cycle=1\npair=polos oa\nnotes=1\nhigh=o"
-  expect read("polos: 1\noa: 1\n{legend}").parts().map(part => part.name) == ["polos", "oa"]
+  expect only_section(read("polos: 1\noa: 1\n{legend}")).parts().map(part => part.name)
+    == ["polos", "oa"]
 }
 
 const line_pieces: List<Text> = ["o", "T", ".", "'", ":", "=", " ", "\u{307}"]
@@ -74,5 +75,6 @@ test "no line of dots, overlines and stray punctuation adds a part or a sign" {
   legend = "cycle=1\npair=a b\nnotes=1\nrest=. o\nhigh=o\nlow=.\noverline=T"
   line = "{each(line_pieces)}{each(line_pieces)}{each(line_pieces)}{each(line_pieces)}"
   score = read("a:1\n{line}\nb: 1\n{legend}") catch _ { return }
-  expect score.parts().map(part => (part.name, part.cells.size)) == [("a", 1), ("b", 1)]
+  expect only_section(score).parts().map(part => (part.name, part.cells.size))
+    == [("a", 1), ("b", 1)]
 }

@@ -1,6 +1,6 @@
 // Draws rows of number notation, with their dots and overlines, in the composer's own signs.
 import unicode
-import ./beats { Overlines, Ticks, ticks_per_beat }
+import ./beats { Cycle, Overlines, Ticks, ticks_per_beat }
 import ./grid { System }
 import ./legend { Legend, Meaning }
 import ./part { Action }
@@ -42,11 +42,11 @@ pub fn hold_sign(legend: Legend) -> Char {
   sign_for(:hold, legend) else if legend.in_row.has('-') { '=' } else { '-' }
 }
 
-pub fn draw(rows: [Row], legend: Legend, width: Int) -> Text {
+pub fn draw(rows: [Row], cycle: Cycle, legend: Legend, width: Int) -> Text {
   labels = rows.map(row => unicode.display_width(row.label))
   margin = max(labels.max() else 0, ruler_label.size) + 1
   starts = rows.flat_map(row => row.symbols.map(each => each.start))
-  grid.systems(starts, legend.cycle, width - margin)
+  grid.systems(starts, cycle, width - margin)
     .map(system => draw_system(rows, system, margin, legend))
     .join("\n")
 }

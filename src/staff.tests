@@ -3,14 +3,14 @@ import ./samples
 const beat = ticks_per_beat
 
 fn drawn(rows: [Row], legend: Legend) -> List<Text> {
-  draw(rows, legend, 80).lines().map(each => "{each}")
+  draw(rows, 2 * beat, legend, 80).lines().map(each => "{each}")
 }
 
 fn note(start: Ticks, sign: Char, octave: Int = 0, overlines: Overlines = 0) -> Symbol {
   Symbol { start, pitch: Pitch { sign, octave }, overlines }
 }
 
-fn two_beats() -> Legend { Legend { ..samples.page("").1, cycle: 2 * beat } }
+fn usual_legend() -> Legend { samples.page("").1 }
 
 test "dots touch their notes, and overlines join within a beat" {
   symbols = [
@@ -19,7 +19,7 @@ test "dots touch their notes, and overlines join within a beat" {
     note(beat / 4 * 3, '3', 0, 2),
     note(beat, '6', -2, 1),
   ]
-  expect drawn([Row { label: "a:", symbols }], two_beats()) == [
+  expect drawn([Row { label: "a:", symbols }], usual_legend()) == [
     "beat 1         2",
     "     _______   _",
     "         ___",
@@ -33,24 +33,24 @@ test "dots touch their notes, and overlines join within a beat" {
 
 test "a blank line keeps a dot away from the row that it doesn't belong to" {
   rows = [0, 1, -1, 0].map(octave => Row { label: "a:", symbols: [note(0, '1', octave)] })
-  expect drawn(rows, two_beats())
+  expect drawn(rows, usual_legend())
     == ["beat 1   2", "a:   1", "", "     .", "a:   1", "a:   1", "     .", "", "a:   1"]
 }
 
 test "high and low dots are each drawn with their own first sign" {
-  legend = Legend { ..two_beats(), high: "'.".char_list(), low: ",.".char_list() }
+  legend = Legend { ..usual_legend(), high: "'.".char_list(), low: ",.".char_list() }
   rows = [Row { label: "a:", symbols: [note(0, '1', 1), note(beat, '6', -1)] }]
   expect drawn(rows, legend) == ["beat 1   2", "     '", "a:   1   6", "         ,"]
 }
 
 test "a legend with no signs to stack gets combining marks" {
-  legend = Legend { ..two_beats(), high: [], low: [], overline: [] }
+  legend = Legend { ..usual_legend(), high: [], low: [], overline: [] }
   rows = [Row { label: "a:", symbols: [note(0, '1', 1, 1), note(beat, '6', -1)] }]
   expect drawn(rows, legend) == ["beat 1   2", "a:   1\u{307}\u{305}   6\u{323}"]
 }
 
 test "a legend with no hold gets one that it doesn't use for anything else" {
-  var legend = two_beats()
+  var legend = usual_legend()
   legend.in_row.clear()
   expect hold_sign(legend) == '-'
   legend.in_row['-'] = :rest

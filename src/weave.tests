@@ -1,12 +1,12 @@
 import ./samples
 
 test "a span ends wherever either player's sign does" {
-  score = samples.score_of("2", [
+  section = samples.section_of("2", [
     "   _   _",
     "a: 1 2 -",
     "b: 5  6",
   ])
-  described = spans(score.first, score.second).map(span => {
+  described = spans(section.first, section.second).map(span => {
     struck = [span.first, span.second].map(cell => span.struck(cell)?.text() else "-")
     "{beats.fraction(span.start)} to {beats.fraction(span.end)}: {struck.join(" ")}"
   })

@@ -1,5 +1,5 @@
 #!/bin/sh
-# Runs a score far longer than any real one through every section, and then the finest rhythm that
+# Runs a score far longer than any real one through every report, and then the finest rhythm that
 # can be counted.
 set -e
 
