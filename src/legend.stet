@@ -12,7 +12,7 @@ pub data Chord { one: Pitch, other: Pitch }
 
 pub data Legend {
   title: Text,
-  cycle: Cycle,
+  cycle: Cycle?,  // Only a score with sections may leave it out.
   first_player: Text,
   second_player: Text,
   together: List<Chord>,
@@ -31,7 +31,7 @@ pub fn Legend.is_stacked(self, sign: Char) -> Bool {
 // One line of the legend.
 pub data Entry { place: Place, key: Text, value: Text }
 
-type Key =
+pub type Key =
   | title
   | cycle
   | pair
@@ -44,6 +44,8 @@ type Key =
   | high
   | low
   | overline
+  | section
+  | order
 
 fn Key.meaning(self) -> Meaning? {
   match self {
@@ -52,13 +54,14 @@ fn Key.meaning(self) -> Meaning? {
     :rest => :rest
     :hold => :hold
     :bar => :bar
-    :title | :cycle | :pair | :together | :high | :low | :overline => none
+    :title | :cycle | :pair | :together | :high | :low | :overline | :section | :order => none
   }
 }
 
 pub fn read(entries: [Entry]) -> Legend {
   check_keys(entries)
-  cycle = read_cycle(required(entries, :cycle, "8"))
+  if find(entries, :section) is none { _ = required(entries, :cycle, "8") }
+  cycle = find(entries, :cycle).map(read_cycle)
   (first_player, second_player) = read_pair(required(entries, :pair, "polos sangsih"))
   _ = required(entries, :notes, "1 2 3 5 6")
   in_row = read_row_signs(entries)
@@ -76,16 +79,17 @@ pub fn read(entries: [Entry]) -> Legend {
   Legend { title, cycle, first_player, second_player, together, in_row, high, low, overline }
 }
 
-// Only `together` may be given again, so that a long list can take several lines.
+// Apart from `section`, only `together` may be given again, so that a long list can take several
+// lines.
 fn check_keys(entries: [Entry]) {
   var seen = Set<Key>()
   for entry in entries {
     key = Key.from_name(entry.key) else {
-      known = Key.all.map(each => each.name).join(", ")
+      known = suggested_keys(entries).map(each => each.name).join(", ")
       fail mistake.at(entry.place, "a legend has no \"{entry.key}\". It can have: {known}")
     }
 
-    if seen.has(key) and key != :together {
+    if seen.has(key) and key is not :together | :section {
       fail mistake.at(entry.place, "the legend gives \"{key.name}\" twice")
     }
 
@@ -93,7 +97,13 @@ fn check_keys(entries: [Entry]) {
   }
 }
 
-fn find(entries: [Entry], key: Key) -> Entry? {
+// A score with no sections or order isn't told of them.
+fn suggested_keys(entries: [Entry]) -> List<Key> {
+  has_form = find(entries, :section) is not none or find(entries, :order) is not none
+  Key.all.filter(key => has_form or key is not :section | :order)
+}
+
+pub fn find(entries: [Entry], key: Key) -> Entry? {
   entries.first_where(entry => entry.key == key.name)
 }
 
@@ -102,12 +112,11 @@ fn required(entries: [Entry], key: Key, example: Str) -> Entry {
     else fail mistake.anywhere("the legend needs a line such as \"{key.name} = {example}\"")
 }
 
+pub const cycle_rule: Text = "the cycle must be a number of beats that halving can reach, "
+  + "such as 8 or 7+1/2, above 0 and up to {beats.max_cycle_beats}"
+
 fn read_cycle(entry: Entry) -> Cycle {
-  beats.parse_cycle(entry.value) else fail mistake.at(
-    entry.place,
-    "the cycle must be a number of beats that halving can reach, such as 8 or 7+1/2, "
-      + "above 0 and up to {beats.max_cycle_beats}",
-  )
+  beats.parse_cycle(entry.value) else fail mistake.at(entry.place, cycle_rule)
 }
 
 fn read_pair(entry: Entry) -> (Text, Text) {

@@ -42,6 +42,11 @@ expect refusal("cycle=1/3").starts_with("1:1: the cycle must be a number of beat
 expect refusal("cycle=8\npair={each("a", "a a", "a b c")}").starts_with("2:1: the pair must name")
 expect refusal("cycle=8\npair=a b\nnotes=1 x").starts_with("3:1: a note is a number")
 expect refusal("{needed}tempo=90").starts_with(`4:1: a legend has no "tempo". It can have: title`)
+expect refusal("{needed}tempo=90").ends_with("low, overline")
+expect refusal("{needed}section=a\ntempo=90").ends_with("low, overline, section, order")
+expect refusal("{needed}order=a\norder=a") == `5:1: the legend gives "order" twice`
+expect refusal("section=a 4\nsection=b 2\npair=a b\nnotes=1") == "accepted"
+expect refusal("section=a 4\ncycle=0").starts_with("2:1: the cycle must be a number of beats")
 expect refusal("{needed}cycle=4") == `4:1: the legend gives "cycle" twice`
 expect refusal("{needed}rest=.\nhold=.") == `5:1: "." already has a meaning in the legend`
 expect refusal("{needed}low=.\noverline=.") == `5:1: "." already has a meaning in the legend`

@@ -40,6 +40,10 @@ pub fn read(input: [u8]) -> List<Line> {
   lines
 }
 
+pub fn entries(page: [Line]) -> List<Entry> {
+  page.filter_map(line => if line is :entry(entry) { entry } else { none })
+}
+
 fn not_utf8(input: [u8]) -> mistake.Mistake {
   end = input.find_invalid_utf8() else panic("the input isn't UTF-8")
   before = input[..end].utf8_lossy()

@@ -20,8 +20,7 @@ pub const signs_legend = """
 
 pub fn page(music: Str) -> (List<Line>, Legend) {
   page_lines = lines.read("{music}\n{signs_legend}\ncycle = 1")
-  legend_entries = page_lines.filter_map(line => if line is :entry(entry) { entry } else { none })
-  (page_lines, legend.read(legend_entries))
+  (page_lines, legend.read(lines.entries(page_lines)))
 }
 
 // Writes each sign, with ^ for a high dot, v for a low one and / for an overline.

@@ -1,9 +1,11 @@
 // Reads a whole score, from its text to timed parts.
 import ./beats { Cycle, Overlines }
 import ./dots
-import ./legend { Entry, Legend }
+import ./form { Outline }
+import ./legend { Legend }
 import ./lines { Glyph, Line }
 import ./mistake { Mistake, Place }
+import ./order { Order }
 import ./overlines
 import ./part { Action, Part, Written }
 import ./pitch { Pitch }
@@ -12,6 +14,7 @@ import ./signs { Sign, Signs }
 // One gong cycle of music. `first` and `second` are the pair. The others, such as a slower part and
 // the gongs, go under it.
 pub type Section {
+  pub readonly name: Text,
   pub readonly cycle: Cycle,
   pub readonly first: Part,
   pub readonly second: Part,
@@ -23,7 +26,12 @@ pub type Section {
 
 pub fn Section.parts(self) -> List<Part> { [@first, @second] + @others }
 
-pub type Score { pub readonly legend: Legend, pub readonly sections: List<Section> }
+// A score with no order is a single section with no name, which loops.
+pub type Score {
+  pub readonly legend: Legend,
+  pub readonly sections: List<Section>,
+  pub readonly order: Order?,
+}
 
 // Returns the pair's names, and then the others in the order of their first rows.
 pub fn Score.part_names(self) -> Set<Text> {
@@ -41,30 +49,49 @@ data Row { name: Text, line: Int, signs: List<Written> }
 pub fn read(input: [u8]) -> Score {
   claim if succeeds {
     lines.read(input) returns page
-      and legend.read(entries(page)) returns key
+      and legend.read(lines.entries(page)) returns key
+      and form.read(page, key) returns plan
       and gather(page, key) returns gathered
       and result.legend == key
-      and result.sections is [only]
-      and only.cycle == key.cycle
-      and is_read_from(only, page, gathered, key)
+      and result.order == plan.order
+      and result.sections.size == plan.outlines.size
+      and every i, outline in plan.outlines {
+        is_read_from(result.sections[i], outline, page, gathered, key)
+      }
   }
 
   page = lines.read(input)
-  key = legend.read(entries(page))
-  only = assemble(rows(page, gather(page, key), key), key.cycle, key)
-  Score { legend: key, sections: [only] }
+  key = legend.read(lines.entries(page))
+  plan = form.read(page, key)
+  gathered = gather(page, key)
+  sections = plan.outlines.map(outline => read_section(outline, page, gathered, key))
+  Score { legend: key, sections, order: plan.order }
 }
 
-// The section has the parts that are typed on these lines, with all their signs and no others.
-spec fn is_read_from(section: Section, typed: [Line], gathered: Signs, key: Legend) -> Bool {
-  has_the_parts(section, typed, key)
+fn read_section(outline: Outline, page: [Line], gathered: Signs, key: Legend) -> Section {
+  found = rows(page[outline.start..outline.end], outline.start + 1, gathered, key) catch e {
+    fail outline.locate(e)
+  }
+
+  assemble(found, outline, key) catch e { fail outline.locate(e) }
+}
+
+// The section has the parts that are typed on its lines, with all their signs and no others.
+spec fn is_read_from(
+  section: Section,
+  outline: Outline,
+  page: [Line],
+  gathered: Signs,
+  key: Legend,
+) -> Bool {
+  if not (outline.start <= outline.end <= page.size) { return false }
+  typed = page[outline.start..outline.end]
+  section.name == outline.name
+    and section.cycle == outline.cycle
+    and has_the_parts(section, typed, key)
     and every each in [section.first, section.second] + section.others {
       is_as_typed(written(each), typed_places(typed, each.name, gathered), gathered)
     }
-}
-
-fn entries(page: [Line]) -> List<Entry> {
-  page.filter_map(line => if line is :entry(entry) { entry } else { none })
 }
 
 // A sign has the marks that are typed onto it and those that are stacked on it, and no others. Only
@@ -171,9 +198,10 @@ spec fn signs_of(all_rows: [Row], name: Str) -> [Written] {
   all_rows.filter(row => row.name == name).flat_map(row => row.signs)
 }
 
-fn assemble(all_rows: [Row], cycle: Cycle, key: Legend) -> Section {
+fn assemble(all_rows: [Row], outline: Outline, key: Legend) -> Section {
   claim if succeeds {
-    result.cycle == cycle
+    result.name == outline.name
+      and result.cycle == outline.cycle
       and result.first.name == key.first_player
       and result.second.name == key.second_player
       and (every other in result.others { not is_player(other.name, key) })
@@ -195,7 +223,7 @@ fn assemble(all_rows: [Row], cycle: Cycle, key: Legend) -> Section {
   groups = all_rows.group_by(row => row.name)
   var parts = List<Part>()
   for name, part_rows in groups {
-    invariant every each in parts { each.cycle == cycle }
+    invariant every each in parts { each.cycle == outline.cycle }
     invariant every each in parts { written(each) == signs_of(all_rows, each.name) }
     invariant every each in parts { not _rest.has(each.name) }
     invariant are_distinct(parts)
@@ -203,11 +231,12 @@ fn assemble(all_rows: [Row], cycle: Cycle, key: Legend) -> Section {
       _rest.has(row.name) or any each in parts { each.name == row.name }
     }
 
-    parts.push(timed(name, part_rows, cycle))
+    parts.push(timed(name, part_rows, outline.cycle))
   }
 
   Section {
-    cycle,
+    name: outline.name,
+    cycle: outline.cycle,
     first: player(parts, key.first_player),
     second: player(parts, key.second_player),
     others: parts.filter(each => not is_player(each.name, key)),
@@ -257,7 +286,8 @@ fn check_stacked_lines(page: [Line], key: Legend) {
   }
 }
 
-fn rows(page: [Line], gathered: Signs, key: Legend) -> List<Row> {
+// `page` may be a stretch of the score, which begins on `first_line`.
+fn rows(page: [Line], first_line: Int, gathered: Signs, key: Legend) -> List<Row> {
   claim if succeeds {
     every line in page {
       if line is :row(name, _) {
@@ -279,7 +309,11 @@ fn rows(page: [Line], gathered: Signs, key: Legend) -> List<Row> {
     }
 
     :row(name, glyphs) = line else continue
-    found.push(Row { name, line: index + 1, signs: row_signs(name, glyphs, gathered, key) })
+    found.push(Row {
+      name,
+      line: first_line + index,
+      signs: row_signs(name, glyphs, gathered, key),
+    })
   }
 
   found

@@ -78,3 +78,39 @@ test "no line of dots, overlines and stray punctuation adds a part or a sign" {
   expect only_section(score).parts().map(part => (part.name, part.cells.size))
     == [("a", 1), ("b", 1)]
 }
+
+// Reads a piece whose legend has a cycle of 2.
+fn sectioned(music: [Str]) -> Text {
+  score = samples.score_of("2", music) catch e { return e.text() }
+  score.sections
+    .map(section => {
+      parts = section.parts().map(each => "{each.name}: {strikes(each).join(" ")}")
+      "{section.name} has {parts.join("; ")}"
+    })
+    .join(" | ")
+}
+
+const opening = "section = x\na: 1 2\nb: . .\nc: 5 -"
+
+test "each section has its own rows, and may leave out a part that's not in the pair" {
+  expect sectioned([opening, "section = y 3", "b: 3 .", "a: - 6 .", "     .", "b: 5"])
+    == "x has a: 1@1 2@2; b: ; c: 5@1 | y has a: 6v@2; b: 3@1 5@3"
+}
+
+test "the rules for a part hold in each section, and a refusal names it" {
+  expect sectioned([opening, "section = y 1", "a: 1", "b: 2", "c: 3", "c: 3"])
+    == "8:1: in section y, c lasts 2 beats, but the cycle is 1 beat (line 8 has 1, line 9 has 1)"
+  expect sectioned([opening, "section = y", "a: - -", "b: 2 2"])
+    == "6:1: in section y, a has nothing but holds"
+  expect sectioned([opening, "section = y", "a: 1 1"])
+    == `5:1: in section y, the pair names b, but no row begins with "b:"`
+  expect sectioned([opening, "section = y", "a: 1 G"])
+    == "6:6: in section y, a gong mark can't be in a part of the pair"
+}
+
+test "a dot or an overline doesn't reach across a section's line" {
+  expect sectioned([opening, "   _", "section = y", "a: 1 1"])
+    .starts_with("5:4: this overline has no")
+  expect sectioned([opening, "section = y", "   ,", "a: 1 1"])
+    .starts_with("6:4: this dot belongs to no")
+}

@@ -1,0 +1,138 @@
+// The form of a piece: which lines belong to each section, and the order that they're played in.
+import unicode
+import ./beats { Cycle }
+import ./legend { Entry, Legend }
+import ./lines { Line }
+import ./mistake { Mistake, Place }
+import ./order { Count, Order, Run }
+
+// A section's lines are those from `start` up to, but not including, `end`.
+pub data Outline { name: Text, cycle: Cycle, start: Size, end: Size }
+
+fn Outline.place(self) -> Place { Place { line: @start + 1, column: 1 } }
+
+// Says which section a mistake is in. One that has no place gets the section's first line.
+pub fn Outline.locate(self, found: Mistake) -> Mistake {
+  if @name.is_empty() { return found }
+  mistake.at(found.place else @place(), "in section {@name}, {found.message}")
+}
+
+// A score with no section lines is one section with no name. It has no order, since it loops.
+pub data Form { outlines: List<Outline>, order: Order? }
+
+pub fn read(page: [Line], key: Legend) -> Form {
+  outlines = named_outlines(page, key)
+  order_line = legend.find(lines.entries(page), :order)
+  if outlines.is_empty() {
+    if order_line is some(entry) { fail without_sections(entry) }
+    cycle = key.cycle else panic("a legend with no sections has a cycle")
+    return Form { outlines: [Outline { name: "", cycle, start: 0, end: page.size }], order: none }
+  }
+
+  if page[..outlines[0].start].find_where(line => line is :row(_, _)) is some(index) {
+    fail mistake.at(
+      Place { line: index + 1, column: 1 },
+      "this row is above the first section, {outlines[0].name}",
+    )
+  }
+
+  played = if order_line is some(entry) { read_order(entry, outlines) } else { once_each(outlines) }
+  check_length(played, outlines, order_line?.place)
+  Form { outlines, order: played }
+}
+
+fn named_outlines(page: [Line], key: Legend) -> List<Outline> {
+  var found = List<Outline>(), names = Set<Text>()
+  for index, line in page {
+    :entry(entry) = line else continue
+    if entry.key != legend.Key.section.name { continue }
+
+    (name, cycle) = read_heading(entry, key)
+    if names.has(name) {
+      fail mistake.at(entry.place, "two sections are named {name}")
+    }
+
+    names.add(name)
+    if edit found.last() is some(last) { last.end = index }
+    found.push(Outline { name, cycle, start: index, end: page.size })
+  }
+
+  found
+}
+
+fn read_heading(entry: Entry, key: Legend) -> (Text, Cycle) {
+  (name, rest) = unicode.split_prefix_where(entry.value, char => not char.is_space())
+  if name.is_empty() { fail mistake.at(entry.place, "a section needs a name") }
+  if name.has('*') {
+    fail mistake.at(entry.place, "section {name} can't have a \"*\" in its name")
+  }
+
+  if rest.is_empty() {
+    shared_cycle = key.cycle else fail mistake.at(
+      entry.place,
+      "section {name} needs a cycle after its name, or the legend needs a line such as \"cycle = 8\"",
+    )
+    return (name, shared_cycle)
+  }
+
+  cycle = beats.parse_cycle(unicode.trim(rest)) else fail mistake.at(
+    entry.place,
+    "section {name} has \"{unicode.trim(rest)}\" after its one-word name, but {legend.cycle_rule}",
+  )
+  (name, cycle)
+}
+
+fn once_each(outlines: [Outline]) -> Order {
+  Order {
+    words: outlines.map(each => each.name).join(" "),
+    runs: List.filled_by(outlines.size, section => Run { section, count: 1 }),
+  }
+}
+
+fn read_order(entry: Entry, outlines: [Outline]) -> Order {
+  var numbers = Map<Text, Size>()
+  for section, outline in outlines { numbers[outline.name] = section }
+
+  words = unicode.words(entry.value)
+  runs = words.map(word => read_run(entry, word, numbers))
+  named = Set.of(runs.map(run => run.section))
+  for section, outline in outlines {
+    if not named.has(section) {
+      fail mistake.at(entry.place, "the order leaves out section {outline.name}")
+    }
+  }
+
+  Order { words: words.join(" "), runs }
+}
+
+fn read_run(entry: Entry, word: Str, numbers: Map<Text, Size>) -> Run {
+  (name, digits) = word.cut('*')
+  section = numbers.get(name)
+    else fail mistake.at(entry.place, "the order has \"{word}\", which names no section")
+  count = parse_count(digits else "1") else fail mistake.at(
+    entry.place,
+    "the order has \"{word}\", but a count is a number from 1 to {order.max_count}",
+  )
+  Run { section, count }
+}
+
+fn parse_count(digits: Str) -> Count? { Count.of(try digits.parse_digits(10)) }
+
+fn without_sections(entry: Entry) -> Mistake {
+  mistake.at(entry.place, "the order is \"{entry.value}\", but the score has no sections")
+}
+
+// Beats are counted from the piece's start too, so the whole has the limit that a cycle has.
+fn check_length(played: Order, outlines: [Outline], order_place: Place?) {
+  var total = i128(0)
+  for run in played.runs {
+    outline = outlines[run.section]
+    total += i128(outline.cycle) * run.count
+    if total > beats.max_cycle_beats * beats.ticks_per_beat {
+      fail mistake.at(
+        order_place else outline.place(),
+        "section {outline.name} makes the piece longer than {beats.max_cycle_beats} beats",
+      )
+    }
+  }
+}
