@@ -166,3 +166,99 @@ test "a reader that goes away ends the tool with 141" with scenarios {
     expect process.wait_for_exit(1m) == 141
   })
 }
+
+// The scores in the tests below begin with these nine lines.
+const piece_legend = """
+  notes = 1 2 3 5 6
+  gongs = G P
+  rest = .
+  hold = -
+  high = .
+  low = .
+  overline = _
+  pair = polos sangsih
+  together = 3+6
+  """
+
+fn run_piece(options: Str, music: Str) -> CommandResult {
+  scenarios.write_file("piece.txt", "{piece_legend}\n{music}\n")
+  run_command("piece.txt {options}")
+}
+
+test "a part that doesn't fill its section is refused" with scenarios {
+  music = """
+    cycle = 4
+
+    section = pengawak
+    polos:   1 . 3 . 5
+    sangsih: . 2 . 5
+
+    section = pengecet
+    polos:   . 3 .
+    sangsih: 1 . 2 .
+    """
+  with_tool(() => {
+    expect run_piece("--check", music) == refused(
+      "piece.txt:13:1: in section pengawak, polos lasts 5 beats, but the cycle is 4 beats"
+    )
+  })
+}
+
+test "an order that leaves out a section is refused" with scenarios {
+  music = """
+    cycle = 2
+    order = pengawak*2
+
+    section = pengawak
+    polos:   1 .
+    sangsih: . 2
+
+    section = pengecet
+    polos:   3 .
+    sangsih: . 5
+    """
+  with_tool(() => {
+    expect run_piece("", music) == refused("piece.txt:11:1: the order leaves out section pengecet")
+  })
+}
+
+test "the notes are listed through the whole piece, as it's played" with scenarios {
+  music = """
+    order = a*2 b a
+
+    section = a 2
+    polos:   - 3
+    sangsih: 6 .
+             .
+    jublag:  - 5
+
+    section = b 1+1/2
+             _
+    polos:   - 1
+             _
+    sangsih: . 2
+               _
+    gong:    . G
+    """
+  stdout = """
+    Timed notes
+
+    part     note  beat   length  written at
+    polos    3     2      2       13:12
+    polos    3     4      1+1/2   13:12
+    polos    1     5+1/2  2       20:12
+    polos    3     7+1/2  1       13:12
+    sangsih  6v    1      1       14:10
+    sangsih  6v    3      1       14:10
+    sangsih  2     5+1/2  1       22:12
+    sangsih  6v    6+1/2  1       14:10
+    jublag   5     2      2       16:12
+    jublag   5     4      1       16:12
+    jublag   5     7+1/2  1       16:12
+    gong     G     6      1/2     24:12
+
+    """
+  with_tool(() => {
+    expect run_piece("--notes", music) == CommandResult { stdout }
+  })
+}

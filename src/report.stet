@@ -5,6 +5,7 @@ import ./interlock { Finding }
 import ./legend { Legend }
 import ./melody { Step }
 import ./mistake
+import ./notes
 import ./part { Action, Part }
 import ./pitch { Pitch }
 import ./score { Score }
@@ -13,20 +14,14 @@ import ./staff { Row, Symbol }
 // Lists each note as it was read, so that the composer can see where a dot or an overline went.
 pub fn timed_notes(score: Score) -> Text {
   var rows: List<List<Text>> = [["part", "note", "beat", "length", "written at"]]
-  for each in score.sections[0].parts() { rows.append(note_rows(each)) }
-  "Timed notes\n\n{unicode.format_table(rows, [])}"
-}
-
-fn note_rows(part: Part) -> List<List<Text>> {
-  var rows = List<List<Text>>()
-  for index, cell in part.cells {
-    :strike(pitch) = cell.written.action else continue
-    start = beats.position(cell.start)
-    length = beats.fraction(part.ringing_time(index))
-    rows.push([part.name, pitch.text(), start, length, cell.written.place.text()])
+  for name, played in notes.by_part(score) {
+    for note in played {
+      (start, length) = (beats.position(note.start), beats.fraction(note.end - note.start))
+      rows.push([name, note.pitch.text(), start, length, note.place.text()])
+    }
   }
 
-  rows
+  "Timed notes\n\n{unicode.format_table(rows, [])}"
 }
 
 pub fn check(score: Score, findings: [Finding]) -> Text {

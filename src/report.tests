@@ -2,6 +2,7 @@
 // cycle in eighths of a beat. The model calls nothing of the program's.
 import ./drafts { Draft, Page, Spelling, Typed, Voice, names }
 import ./drawings { Drawn, Marks }
+import ./pieces { Piece }
 import ./samples { only_section }
 
 type PageWidth = Int where 1 <= it <= 60
@@ -339,6 +340,21 @@ test "the list of timed notes agrees with the model" (draft: Draft) {
   }
 
   expect table_lines(timed_notes(score.read(page.text)))[3..] == rows
+}
+
+test "a piece's timed notes agree with playing it through" (piece: Piece) {
+  var rows = List<Text>()
+  for name in piece.part_names() {
+    slots = piece.slots(name)
+    for start, slot in slots {
+      if slot.kind <= 1 { continue }
+      var length = 1
+      while slots.get(start + length)?.kind == 1 { length += 1 }
+      rows.push("{name} {names[slot.kind]} {in_beats(start + 8)} {in_beats(length)} {slot.place}")
+    }
+  }
+
+  expect table_lines(timed_notes(score.read(piece.text())))[3..] == rows
 }
 
 test "the partner's note is drawn in its own octave, even if only the octave differs" {
