@@ -107,6 +107,8 @@ pub fn Draft.voices(self) -> List<Voice> {
   })
 }
 
+pub fn Draft.listed(self) -> List<(Int, Int)> { @chords.map(((x, y)) => (Int(x), Int(y))) }
+
 pub fn Draft.legend(self) -> Text {
   listed = @chords.filter(((x, y)) => x > 1 and y > 1).map(((x, y)) => "{names[x]}+{names[y]}")
   """

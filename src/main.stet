@@ -2,7 +2,7 @@
 import cli
 import io
 import system
-import ./interlock
+import ./joins
 import ./mistake { Mistake }
 import ./report
 import ./score { Score }
@@ -38,21 +38,21 @@ fn with_usual_reports(options: Options, piece: Score) -> Options {
 }
 
 fn reports(piece: Score, options: Options) -> Output {
-  only = piece.sections[0]
-  findings = interlock.findings(only.first, only.second, piece.legend.together)
+  listed = joins.check(piece)
   has_music = options.melody or not options.practice.is_empty()
 
   var texts = List<Text>()
   if has_music and not piece.legend.title.is_empty() { texts.push("{piece.legend.title}\n") }
   if options.melody {
-    texts.push(report.combined_melody(piece, findings, options.width))
+    texts.push(report.combined_melody(piece, listed, options.width))
   }
 
   for name in options.practice { texts.push(report.practice(piece, name, options.width)) }
 
   if options.notes { texts.push(report.timed_notes(piece)) }
-  if options.check { texts.push(report.check(piece, findings)) }
-  Output { text: texts.join("\n"), has_findings: options.check and not findings.is_empty() }
+  if options.check { texts.push(report.check(piece, listed)) }
+  has_findings = options.check and listed.any(rows => not rows.is_empty())
+  Output { text: texts.join("\n"), has_findings }
 }
 
 fn complain(exit_code: u8, message: Str) -> u8 {

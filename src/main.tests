@@ -262,3 +262,82 @@ test "the notes are listed through the whole piece, as it's played" with scenari
     expect run_piece("--notes", music) == CommandResult { stdout }
   })
 }
+
+test "the check says which way of entering a section gives a finding" with scenarios {
+  music = """
+    cycle = 4
+    order = pengawak*2 pengecet*3 pengawak
+
+    section = pengawak
+    polos:   - 1 . 3
+    sangsih: . . 2 .
+
+    section = pengecet 2
+             ___ ___
+    polos:   - 5 . 5
+             ___ ___
+    sangsih: 6 . . .
+    """
+  stdout = """
+    Check of polos and sangsih: 2 holes, 1 clash
+
+    section   beat  length  polos at  sangsih at  when            what happens
+    pengawak  1     1       14:10     15:10       at the start    hole: neither player sounds
+    pengecet  1     1/2     19:10     21:10       after pengecet  clash: 5+6 isn't on your list
+    pengecet  2     1/2     19:14     21:14       always          hole: neither player sounds
+
+    """
+  with_tool(() => {
+    expect run_piece("--check", music) == CommandResult { exit_code: 1, stdout }
+  })
+}
+
+test "a hole that's longer after one section than another is listed for each" with scenarios {
+  music = """
+    order = b a b c*999 b
+    section = a 2
+    polos:   1 .
+    sangsih: . .
+    section = b 3
+    polos:   - - 1
+    sangsih: - . .
+    section = c 2
+    polos:   2 .
+    sangsih: . 5
+    """
+  stdout = """
+    Check of polos and sangsih: 4 holes, 0 clashes
+
+    section  beat  length  polos at  sangsih at  when          what happens
+    a        2     1       12:12     13:12       always        hole: neither player sounds
+    b        1     2       15:10     16:10       at the start  hole: neither player sounds
+    b        1     2       15:10     16:10       after a       hole: neither player sounds
+    b        2     1       15:12     16:12       after c       hole: neither player sounds
+
+    """
+  with_tool(() => {
+    expect run_piece("--check", music) == CommandResult { exit_code: 1, stdout }
+  })
+}
+
+test "a note that's held into the next section may sound with one on the list" with scenarios {
+  music = """
+
+    section = a 2
+    polos:   1 3
+    sangsih: . .
+
+    section = b 2+1/2
+                 _
+    polos:   - . 5
+                 _
+    sangsih: 6 2 .
+    """
+  stdout = """
+    Check of polos and sangsih: 0 holes, 0 clashes
+
+    """
+  with_tool(() => {
+    expect run_piece("--check", music) == CommandResult { stdout }
+  })
+}

@@ -33,6 +33,7 @@ spec fn sounds_right(cell: Cell, before: Pitch?) -> Bool {
   }
 }
 
+// Returns the part as it sounds when it follows itself.
 pub fn Part.new(take name: Text, signs: [Written], cycle: Cycle) -> Part {
   claim succeeds == (length(signs) == cycle and signs.any(sign => sign.action != :hold))
   claim if succeeds { result.name == old name }
@@ -81,6 +82,20 @@ fn sound_after(action: Action, before: Pitch?) -> Pitch? {
     :rest => none
     :hold => before
   }
+}
+
+// A part has more than holds, so it ends with this sound whatever came before it.
+pub fn Part.last_sound(self) -> Pitch? { @cells[@cells.size - 1].sound }
+
+// Returns the part as it sounds when it follows this note, or silence.
+pub fn Part.after(self, carried: Pitch?) -> Part {
+  var cells = List<Cell>(), sound = carried
+  for cell in @cells {
+    sound = sound_after(cell.written.action, sound)
+    cells.push(Cell { ..cell, sound })
+  }
+
+  Part { name: @name, cycle: @cycle, cells }
 }
 
 // Returns how long a cell lasts together with the holds after it, even past the cycle's end.

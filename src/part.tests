@@ -27,6 +27,13 @@ test "a hold at the start carries on from the end of the cycle" {
   expect sounds([:hold, :hold]) fails :only_holds
 }
 
+test "after another section, only the holds at the start carry on its sound" {
+  actions: List<Action> = [:hold, :hold, :rest, :hold, :strike(three)]
+  part = Part("a", actions.map(action => written(action)), 5 * beat)
+  expect part.after(five).cells.map(cell => cell.sound) == [five, five, none, none, three]
+  expect part.after(none).cells.map(cell => cell.sound) == [none, none, none, none, three]
+}
+
 test "a part is refused if it's off by the shortest sign" {
   shortest = written(:rest, beats.max_overlines)
   expect Part("a", [written(:rest), shortest], beat) fails :wrong_length(_)

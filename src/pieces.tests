@@ -91,6 +91,9 @@ pub fn Piece.order_words(self) -> Text {
 
 const legend = "cycle = 2\npair = a b\nnotes = 1 5\nrest = .\nhold = -\ntogether = 5+1"
 
+// The kinds of the notes that the legend lets sound together.
+pub const listed: List<(Int, Int)> = [(7, 4)]
+
 // Each part is one row, with a column for each sign from column 9.
 pub fn Piece.lines(self) -> List<Text> {
   var typed = List<Text>()

@@ -1,14 +1,14 @@
 // The reports that the command prints.
 import unicode
 import ./beats { Ticks }
-import ./interlock { Finding }
+import ./joins { Listed }
 import ./legend { Legend }
 import ./melody { Step }
 import ./mistake
 import ./notes
 import ./part { Action, Part }
 import ./pitch { Pitch }
-import ./score { Score }
+import ./score { Score, Section }
 import ./staff { Row, Symbol }
 
 // Lists each note as it was read, so that the composer can see where a dot or an overline went.
@@ -24,30 +24,53 @@ pub fn timed_notes(score: Score) -> Text {
   "Timed notes\n\n{unicode.format_table(rows, [])}"
 }
 
-pub fn check(score: Score, findings: [Finding]) -> Text {
+pub fn check(score: Score, listed: [List<Listed>]) -> Text {
   first = score.legend.first_player
   second = score.legend.second_player
-  holes = findings.count(finding => finding.trouble == :hole)
-  clashes = findings.size - holes
+  holes = listed.sum(section => section.count(row => row.finding.trouble == :hole))
+  clashes = listed.sum(section => section.size) - holes
   heading = "Check of {first} and {second}: "
     + "{holes.with_noun("hole", "holes")}, {clashes.with_noun("clash", "clashes")}\n"
-  if findings.is_empty() { return heading }
+  if holes + clashes == 0 { return heading }
 
-  var rows: List<List<Text>> = [["beat", "length", "{first} at", "{second} at", "what happens"]]
-  for finding in findings {
-    rows.push([
-      beats.position(finding.start),
-      beats.fraction(finding.end - finding.start),
-      finding.first_at.text(),
-      finding.second_at.text(),
-      match finding.trouble {
-        :hole => "hole: neither player sounds"
-        :clash(a, b) => "clash: {a.text()}+{b.text()} isn't on your list"
-      },
-    ])
+  var rows: List<List<Text>> = [
+    ["section", "beat", "length", "{first} at", "{second} at", "when", "what happens"],
+  ]
+  for index, section in score.sections {
+    for row in listed[index] { rows.push(check_row(score, section, row)) }
+  }
+
+  if score.order is none {
+    for edit row in rows {
+      _ = row.remove(when_column)
+      _ = row.remove(section_column)
+    }
   }
 
   "{heading}\n{unicode.format_table(rows, [])}"
+}
+
+const section_column = 0
+const when_column = 5
+
+fn check_row(score: Score, section: Section, row: Listed) -> List<Text> {
+  finding = row.finding
+  [
+    section.name,
+    beats.position(finding.start),
+    beats.fraction(finding.end - finding.start),
+    finding.first_at.text(),
+    finding.second_at.text(),
+    match row.entrance {
+      none => "always"
+      some(:at_start) => "at the start"
+      some(:after(before)) => "after {score.sections[before].name}"
+    },
+    match finding.trouble {
+      :hole => "hole: neither player sounds"
+      :clash(a, b) => "clash: {a.text()}+{b.text()} isn't on your list"
+    },
+  ]
 }
 
 // Draws one part above those that the pair plays against, such as the slower part and the gongs.
@@ -77,7 +100,7 @@ const hole_mark: Char = '?'
 const clash_mark: Char = '!'
 
 // Draws the pair's melody, with who plays each note and where the findings are.
-pub fn combined_melody(score: Score, findings: [Finding], width: Int) -> Text {
+pub fn combined_melody(score: Score, listed: [List<Listed>], width: Int) -> Text {
   section = score.sections[0]
   steps = melody.combine(section.first, section.second)
   (first_mark, second_mark) = player_marks(section.first.name, section.second.name)
@@ -95,8 +118,8 @@ pub fn combined_melody(score: Score, findings: [Finding], width: Int) -> Text {
     }
   }
 
-  troubles = findings.map(each => {
-    mark(each.start, if each.trouble == :hole { hole_mark } else { clash_mark })
+  troubles = listed[0].map(row => {
+    mark(row.finding.start, if row.finding.trouble == :hole { hole_mark } else { clash_mark })
   })
 
   rows: List<Row> = [

@@ -2,7 +2,7 @@
 // cycle in eighths of a beat. The model calls nothing of the program's.
 import ./drafts { Draft, Page, Spelling, Typed, Voice, names }
 import ./drawings { Drawn, Marks }
-import ./pieces { Piece }
+import ./pieces { Piece, Playing, section_names }
 import ./samples { only_section }
 
 type PageWidth = Int where 1 <= it <= 60
@@ -24,18 +24,18 @@ fn sounding(slots: [Int], at: Int) -> Int {
 }
 
 // Returns "hole", or the two notes that clash in this eighth.
-fn trouble_at(first: [Int], second: [Int], at: Int, draft: Draft) -> Text? {
+fn trouble_at(first: [Int], second: [Int], at: Int, chords: [(Int, Int)]) -> Text? {
   (x, y) = (sounding(first, at), sounding(second, at))
   if x == 0 and y == 0 { return "hole" }
-  is_listed = draft.chords.any(((p, q)) => (p == x and q == y) or (p == y and q == x))
+  is_listed = chords.any(((p, q)) => (p == x and q == y) or (p == y and q == x))
   if x == 0 or y == 0 or is_listed { none } else { "{names[x]}+{names[y]}" }
 }
 
 // Leaves out trouble that only carries on from the eighth before, with no new stroke.
-fn new_trouble(first: [Int], second: [Int], at: Int, draft: Draft) -> Text? {
-  trouble = trouble_at(first, second, at, draft)
+fn new_trouble(first: [Int], second: [Int], at: Int, chords: [(Int, Int)]) -> Text? {
+  trouble = trouble_at(first, second, at, chords)
   is_struck = first[at] > 1 or second[at] > 1
-  if at == 0 or is_struck or trouble_at(first, second, at - 1, draft) != trouble {
+  if at == 0 or is_struck or trouble_at(first, second, at - 1, chords) != trouble {
     trouble
   } else {
     none
@@ -49,11 +49,6 @@ fn described(part: Part) -> Text {
     cell => "{action_name(cell.written.action)} {(cell.end - cell.start) / ticks_per_eighth}"
   )
   "{part.name}: {signs.join(", ")}"
-}
-
-fn findings_of(piece: Score) -> List<Finding> {
-  section = only_section(piece)
-  interlock.findings(section.first, section.second, piece.legend.together)
 }
 
 fn action_name(action: Action) -> Text {
@@ -194,7 +189,7 @@ test "each practice part is drawn as it was typed, above all the parts that aren
 
 test "a line of music is too wide only if it has just one beat" (draft: Draft, width: PageWidth) {
   piece = score.read(draft.text())
-  drawing = each(combined_melody(piece, [], width), practice(piece, "a", width))
+  drawing = each(combined_melody(piece, [[]], width), practice(piece, "a", width))
   var beat_count = 0
   for line in drawing.lines() {
     if line.starts_with("beat ") { beat_count = line.words().count() - 1 }
@@ -203,11 +198,15 @@ test "a line of music is too wide only if it has just one beat" (draft: Draft, w
 }
 
 test "the findings agree with the model in every eighth" (draft: Draft) {
-  findings = findings_of(score.read(draft.text()))
+  findings = joins.check(score.read(draft.text()))[0].map(row => row.finding)
   voices = draft.voices()
   (x, y) = (played(voices[0].music), played(voices[1].music))
   for at in 0..x.size {
-    expected: List<Text> = if trouble_at(x, y, at, draft) is some(trouble) { [trouble] } else { [] }
+    expected: List<Text> = if trouble_at(x, y, at, draft.listed()) is some(trouble) {
+      [trouble]
+    } else {
+      []
+    }
 
     now = findings.filter(finding => finding.start <= at * ticks_per_eighth < finding.end)
     expect expected == now.map(finding => {
@@ -235,7 +234,7 @@ fn heard(melody: [Drawn], signs: Spelling) -> List<Text> {
 test "every row of the melody that's drawn agrees with the model" (draft: Draft, width: PageWidth) {
   piece = score.read(draft.text())
   voices = draft.voices()
-  drawing = combined_melody(piece, findings_of(piece), width)
+  drawing = combined_melody(piece, joins.check(piece), width)
   signs = draft.printed_signs()
   rows = drawings.read(drawing, melody_labels + labels(voices[2..]), marks(signs))
   expect rows.values()[melody_labels.size..] == voices[2..].map(each => expected_row(each, signs))
@@ -265,7 +264,7 @@ test "every row of the melody that's drawn agrees with the model" (draft: Draft,
       players.push(Drawn { start, name: if q <= 1 { "a" } else if p <= 1 { "b" } else { "+" } })
     }
 
-    if new_trouble(x, y, start, draft) is some(trouble) {
+    if new_trouble(x, y, start, draft.listed()) is some(trouble) {
       troubles.push(Drawn { start, name: if trouble == "hole" { "?" } else { "!" } })
     }
   }
@@ -294,35 +293,92 @@ fn typed_at(page: Page, voice: Voice, at: Int) -> Text {
   page.places[voice.name][begun.count(start => start <= at) - 1]
 }
 
+// A finding within one playing, in eighths from that playing's start.
+data Heard { start: Int, end: Int, trouble: Text }
+
+fn heard_in(x: [Int], y: [Int], playing: Playing, chords: [(Int, Int)]) -> List<Heard> {
+  var found = List<Heard>()
+  for at in playing.start..playing.end {
+    trouble = trouble_at(x, y, at, chords) else continue
+    start = at - playing.start
+    if start == 0 or new_trouble(x, y, at, chords) is not none {
+      found.push(Heard { start, end: start, trouble })
+    }
+
+    found[found.size - 1].end += 1
+  }
+
+  found
+}
+
+fn what_happens(trouble: Str) -> Text {
+  if trouble == "hole" {
+    "hole: neither player sounds"
+  } else {
+    "clash: {trouble} isn't on your list"
+  }
+}
+
+fn expect_check(printed: Str, rows: [Text]) {
+  holes = rows.count(row => row.contains("hole"))
+  counts = "{holes.with_noun("hole", "holes")}, {(rows.size - holes).with_noun("clash", "clashes")}"
+  lines = table_lines(printed)
+  expect lines[0] == "Check of a and b: {counts}"
+  expect lines[min(3, lines.size)..] == rows
+}
+
 test "the check that's printed agrees with the model" (draft: Draft) {
   (page, voices) = (draft.page(), draft.voices())
   (x, y) = (played(voices[0].music), played(voices[1].music))
-  var rows = List<Text>(), holes = 0
-  for start in 0..x.size {
-    trouble = new_trouble(x, y, start, draft) else continue
-    var end = start + 1
-    while end < x.size
-        and trouble_at(x, y, end, draft) == trouble
-        and new_trouble(x, y, end, draft) is none {
-      end += 1
-    }
-
-    if trouble == "hole" { holes += 1 }
-    what = if trouble == "hole" {
-      "hole: neither player sounds"
-    } else {
-      "clash: {trouble} isn't on your list"
-    }
-
-    places = voices[..2].map(voice => typed_at(page, voice, start)).join(" ")
-    rows.push("{in_beats(start + 8)} {in_beats(end - start)} {places} {what}")
-  }
+  whole = Playing { section: 0, start: 0, end: x.size }
+  rows = heard_in(x, y, whole, draft.listed()).map(each => {
+    places = voices[..2].map(voice => typed_at(page, voice, each.start)).join(" ")
+    time = "{in_beats(each.start + 8)} {in_beats(each.end - each.start)}"
+    "{time} {places} {what_happens(each.trouble)}"
+  })
 
   piece = score.read(page.text)
-  printed = table_lines(check(piece, findings_of(piece)))
-  counts = "{holes.with_noun("hole", "holes")}, {(rows.size - holes).with_noun("clash", "clashes")}"
-  expect printed[0] == "Check of a and b: {counts}"
-  expect printed[min(3, printed.size)..] == rows
+  expect_check(check(piece, joins.check(piece)), rows)
+}
+
+// A rest after the end keeps `sounding` from carrying the last note round to the start.
+fn played_once(piece: Piece, name: Str) -> List<Int> {
+  piece.slots(name).map(slot => slot.kind) + [0]
+}
+
+test "a piece's check agrees with playing it through" (piece: Piece) {
+  (x, y) = (played_once(piece, "a"), played_once(piece, "b"))
+  (x_slots, y_slots) = (piece.slots("a"), piece.slots("b"))
+  playings = piece.playings()
+  heard = playings.map(playing => heard_in(x, y, playing, pieces.listed))
+
+  // Each row has its section, its beat and the section before, to sort by.
+  var rows = List<(Int, Int, Int, Text)>()
+  for at, playing in playings {
+    for each in heard[at] {
+      is_always = every other in 0..playings.size {
+        playings[other].section != playing.section or heard[other].has(each)
+      }
+
+      before = if is_always or at == 0 { -1 } else { playings[at - 1].section }
+      when = if is_always {
+        "always"
+      } else if at == 0 {
+        "at the start"
+      } else {
+        "after {section_names[before]}"
+      }
+
+      time = "{in_beats(each.start + 8)} {in_beats(each.end - each.start)}"
+      slot = playing.start + each.start
+      places = "{x_slots[slot].place} {y_slots[slot].place}"
+      text = "{section_names[playing.section]} {time} {places} {when} {what_happens(each.trouble)}"
+      rows.push_unique((playing.section, each.start, before, text))
+    }
+  }
+
+  whole = score.read(piece.text())
+  expect_check(check(whole, joins.check(whole)), rows.sorted().map(row => row.3))
 }
 
 test "the list of timed notes agrees with the model" (draft: Draft) {
@@ -359,7 +415,7 @@ test "a piece's timed notes agree with playing it through" (piece: Piece) {
 
 test "the partner's note is drawn in its own octave, even if only the octave differs" {
   piece = samples.score_of("3", ["a: 1 1 1\u{323}", "b: 1\u{323} 1 1"])
-  drawing = combined_melody(piece, [], 80)
+  drawing = combined_melody(piece, [[]], 80)
   expect drawings.read(drawing, melody_labels, Marks { high: ".", low: ".", overline: "_" })["with"]
     == [Drawn { start: 0, name: "1v" }, Drawn { start: 16, name: "1" }]
 }

@@ -5,7 +5,7 @@ import ./form { Outline }
 import ./legend { Legend }
 import ./lines { Glyph, Line }
 import ./mistake { Mistake, Place }
-import ./order { Order }
+import ./order { Entrance, Order }
 import ./overlines
 import ./part { Action, Part, Written }
 import ./pitch { Pitch }
@@ -41,6 +41,22 @@ pub fn Score.part_names(self) -> Set<Text> {
   }
 
   names
+}
+
+// Returns each section's entrances, beginning with that of its first playing.
+pub fn Score.entrances(self) -> List<Set<Entrance>> {
+  played = @order else return [Set.of([Entrance.after(0)])]
+  order.entrances(played.runs, @sections.size)
+}
+
+// Returns a section's pair, as it sounds when it's entered this way.
+pub fn Score.pair(self, section: Size, entrance: Entrance) -> (Part, Part) {
+  entered = @sections[section]
+  :after(before) = entrance else return (entered.first.after(none), entered.second.after(none))
+  (
+    entered.first.after(@sections[before].first.last_sound()),
+    entered.second.after(@sections[before].second.last_sound()),
+  )
 }
 
 // One line of a part. A long part has several, which are played one after another.
