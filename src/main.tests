@@ -341,3 +341,152 @@ test "a note that's held into the next section may sound with one on the list" w
     expect run_piece("--check", music) == CommandResult { stdout }
   })
 }
+
+test "each section is drawn once, as a score of its own would be" with scenarios {
+  music = """
+    cycle = 4
+    order = pengawak*2   pengecet*4
+
+    section = pengawak
+    polos:   1 . 3 5
+    sangsih: . 2 6 .
+    jublag:  1 - 3 -
+    gong:    . P . G
+
+    section = pengecet 2
+             ___ ___
+    polos:   6 . . 3
+             .
+             ___ ___
+    sangsih: . 1 . .
+    gong:    .   G
+    """
+  stdout = """
+    Gilak
+
+    Combined melody
+    p polos, s sangsih, + both, - still ringing, ? hole, ! clash
+    Order: pengawak*2 pengecet*4
+
+    Section pengawak
+
+    beat    1   2   3   4
+    melody: 1   2   3   5
+    with            6
+    player  p   s   +   p
+    jublag: 1   -   3   -
+    gong:   .   P   .   G
+
+    Section pengecet
+
+    beat    1     2
+            ___   ___
+    melody: 6 1   . 3
+            .
+
+    player  p s     p
+    check         ?
+    gong:   .     G
+
+    Practice part for polos
+    Order: pengawak*2 pengecet*4
+
+    Section pengawak
+
+    beat    1   2   3   4
+    polos:  1   .   3   5
+    jublag: 1   -   3   -
+    gong:   .   P   .   G
+
+    Section pengecet
+
+    beat   1     2
+           ___   ___
+    polos: 6 .   . 3
+           .
+
+    gong:  .     G
+
+    Practice part for sangsih
+    Order: pengawak*2 pengecet*4
+
+    Section pengawak
+
+    beat     1   2   3   4
+    sangsih: .   2   6   .
+    jublag:  1   -   3   -
+    gong:    .   P   .   G
+
+    Section pengecet
+
+    beat     1     2
+             ___   ___
+    sangsih: . 1   . .
+    gong:    .     G
+
+    Check of polos and sangsih: 1 hole, 0 clashes
+
+    section   beat  length  polos at  sangsih at  when    what happens
+    pengecet  2     1/2     22:14     25:14       always  hole: neither player sounds
+
+    """
+  with_tool(() => {
+    expect run_command("", input: "title = Gilak\n{piece_legend}\n{music}")
+      == CommandResult { exit_code: 1, stdout }
+  })
+}
+
+test "a part that's left out of a section is tacet there" with scenarios {
+  music = """
+    cycle = 2
+
+    section = a
+    polos:   - 1
+    sangsih: . .
+
+    section = b
+    polos:   - 2
+    sangsih: . .
+    jublag:  - 3
+    """
+  stdout = """
+    Combined melody
+    p polos, s sangsih, + both, - still ringing, ? hole, ! clash
+    Order: a b
+
+    Section a
+
+    beat    1   2
+    melody: .   1
+    player      p
+    check   ?
+
+    Section b
+
+    beat    1   2
+    melody: -   2
+    player      p
+    jublag: -   3
+
+    Practice part for jublag
+    Order: a b
+
+    Section a
+
+    tacet
+
+    Section b
+
+    beat    1   2
+    jublag: -   3
+
+    """
+  with_tool(() => {
+    expect run_piece("--melody --practice jublag", music) == CommandResult { stdout }
+  })
+}
+
+test "a piece may begin in silence, though its legend has no rest" with scenarios {
+  piece = "pair = a b\nnotes = 1\nhold = -\nsection = x 2\na: - 1\nb: - 1"
+  with_tool(() => expect run_command("--melody", input: piece).stdout.contains("melody: .   1\n"))
+}

@@ -1,6 +1,7 @@
 // The reports that the command prints.
 import unicode
 import ./beats { Ticks }
+import ./interlock { Finding }
 import ./joins { Listed }
 import ./legend { Legend }
 import ./melody { Step }
@@ -73,18 +74,39 @@ fn check_row(score: Score, section: Section, row: Listed) -> List<Text> {
   ]
 }
 
+// Returns what follows a heading: the order, and each section's drawing under its name. `draw` gets
+// a section's index and its parts outside the pair, which keep one order throughout.
+fn by_section(score: Score, draw: fn(Size, List<Part>) -> Text) -> Text {
+  var ranks = Map<Text, Size>()
+  for rank, name in score.part_names().keys() { ranks[name] = rank }
+
+  drawings = List.filled_by(score.sections.size, index => {
+    draw(index, score.sections[index].others.sorted_by(other => ranks[other.name]))
+  })
+
+  order = score.order else return "\n{drawings[0]}"
+  var text = "Order: {order.words}\n"
+  for index, section in score.sections { text.add("\nSection {section.name}\n\n{drawings[index]}") }
+  text
+}
+
 // Draws one part above those that the pair plays against, such as the slower part and the gongs.
 pub fn practice(score: Score, name: Str, width: Int) -> Text {
-  section = score.sections[0]
-  parts = section.parts()
-  part = parts.first_where(each => each.name == name) else {
-    names = score.part_names().keys().join(", ")
-    fail mistake.anywhere("there's no part \"{name}\". The parts are {names}")
+  names = score.part_names()
+  if not names.has(name) {
+    fail mistake.anywhere("there's no part \"{name}\". The parts are {names.keys().join(", ")}")
   }
 
-  under = section.others.filter(other => other.name != name)
-  rows = ([part] + under).map(each => as_written(each, score.legend))
-  "Practice part for {part.name}\n\n{staff.draw(rows, section.cycle, score.legend, width)}"
+  music = by_section(score, (index, others) => {
+    section = score.sections[index]
+    parts = section.parts()
+    part = parts.first_where(each => each.name == name) else return "tacet\n"
+    under = others.filter(other => other.name != name)
+    rows = ([part] + under).map(each => as_written(each, score.legend))
+    staff.draw(rows, section.cycle, score.legend, width)
+  })
+
+  "Practice part for {name}\n{music}"
 }
 
 fn as_written(part: Part, legend: Legend) -> Row {
@@ -99,11 +121,34 @@ const both_mark: Char = '+'
 const hole_mark: Char = '?'
 const clash_mark: Char = '!'
 
-// Draws the pair's melody, with who plays each note and where the findings are.
+// Draws the pair's melody at each section's first playing.
 pub fn combined_melody(score: Score, listed: [List<Listed>], width: Int) -> Text {
-  section = score.sections[0]
-  steps = melody.combine(section.first, section.second)
-  (first_mark, second_mark) = player_marks(section.first.name, section.second.name)
+  legend = score.legend
+  entrances = score.entrances()
+  music = by_section(score, (index, others) => {
+    entrance = entrances[index].keys()[0]
+    (first, second) = score.pair(index, entrance)
+    findings = listed[index].filter(row => row.is_heard(entrance)).map(row => row.finding)
+    under = others.map(other => as_written(other, legend))
+    staff.draw(melody_rows(first, second, findings, legend) + under, first.cycle, legend, width)
+  })
+
+  (first_mark, second_mark) = player_marks(legend.first_player, legend.second_player)
+  key =
+    "{first_mark} {legend.first_player}, {second_mark} {legend.second_player}, {both_mark} both, "
+      + "{staff.hold_sign(legend)} still ringing, {hole_mark} hole, {clash_mark} clash"
+  "Combined melody\n{key}\n{music}"
+}
+
+// Returns the melody, with who plays each note and where the findings are.
+fn melody_rows(
+  first_part: Part,
+  second_part: Part,
+  findings: [Finding],
+  legend: Legend,
+) -> List<Row> {
+  steps = melody.combine(first_part, second_part)
+  (first_mark, second_mark) = player_marks(first_part.name, second_part.name)
 
   var partner = List<Symbol>(), players = List<Symbol>()
   for step in steps {
@@ -118,20 +163,16 @@ pub fn combined_melody(score: Score, listed: [List<Listed>], width: Int) -> Text
     }
   }
 
-  troubles = listed[0].map(row => {
-    mark(row.finding.start, if row.finding.trouble == :hole { hole_mark } else { clash_mark })
+  troubles = findings.map(each => {
+    mark(each.start, if each.trouble == :hole { hole_mark } else { clash_mark })
   })
 
-  rows: List<Row> = [
-    Row { label: "melody:", symbols: steps.flat_map(step => spelled(step, score.legend)) },
+  [
+    Row { label: "melody:", symbols: steps.flat_map(step => spelled(step, legend)) },
     Row { label: "with", symbols: partner },
     Row { label: "player", symbols: players },
     Row { label: "check", symbols: troubles },
   ]
-  under = section.others.map(other => as_written(other, score.legend))
-  key = "{first_mark} {section.first.name}, {second_mark} {section.second.name}, {both_mark} both, "
-    + "{staff.hold_sign(score.legend)} still ringing, {hole_mark} hole, {clash_mark} clash"
-  "Combined melody\n{key}\n\n{staff.draw(rows + under, section.cycle, score.legend, width)}"
 }
 
 fn mark(start: Ticks, sign: Char) -> Symbol { Symbol { start, pitch: Pitch { sign } } }

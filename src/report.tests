@@ -240,13 +240,23 @@ test "every row of the melody that's drawn agrees with the model" (draft: Draft,
   expect rows.values()[melody_labels.size..] == voices[2..].map(each => expected_row(each, signs))
 
   (x, y) = (played(voices[0].music), played(voices[1].music))
+  expect_melody(rows, x, y, Playing { section: 0, start: 0, end: x.size }, draft.listed(), signs)
+}
+
+fn expect_melody(
+  rows: Map<Text, List<Drawn>>,
+  x: [Int],
+  y: [Int],
+  playing: Playing,
+  chords: [(Int, Int)],
+  signs: Spelling,
+) {
   var melody = List<Text>()
   var partner = List<Drawn>()
   var players = List<Drawn>()
-  var troubles = List<Drawn>()
-  for start in 0..x.size {
-    (p, q) = (x[start], y[start])
-    is_silent = sounding(x, start) == 0 and sounding(y, start) == 0
+  for at in playing.start..playing.end {
+    (p, q, start) = (x[at], y[at], at - playing.start)
+    is_silent = sounding(x, at) == 0 and sounding(y, at) == 0
     melody.push(
       if p > 1 {
         names[p]
@@ -263,11 +273,11 @@ test "every row of the melody that's drawn agrees with the model" (draft: Draft,
     if p > 1 or q > 1 {
       players.push(Drawn { start, name: if q <= 1 { "a" } else if p <= 1 { "b" } else { "+" } })
     }
-
-    if new_trouble(x, y, start, draft.listed()) is some(trouble) {
-      troubles.push(Drawn { start, name: if trouble == "hole" { "?" } else { "!" } })
-    }
   }
+
+  troubles = heard_in(x, y, playing, chords).map(each => {
+    Drawn { start: each.start, name: if each.trouble == "hole" { "?" } else { "!" } }
+  })
 
   expect heard(rows["melody:"], signs) == melody
   expect rows["with"] == partner
@@ -411,6 +421,55 @@ test "a piece's timed notes agree with playing it through" (piece: Piece) {
   }
 
   expect table_lines(timed_notes(score.read(piece.text())))[3..] == rows
+}
+
+const piece_signs = Spelling { high: none, low: none, overline: none, rest: ".", hold: "-" }
+
+// Returns each section's drawing, having checked the order's line and the sections' headings.
+fn section_drawings(printed: Str, piece: Piece) -> List<Text> {
+  chunks = printed.split_text("\nSection ").map(chunk => "{chunk}")
+  expect chunks[0].ends_with("\nOrder: {piece.order_words()}\n")
+  expect chunks.size == 1 + piece.section_count()
+  List.filled_by(piece.section_count(), section => {
+    "{chunks[1 + section].strip_prefix("{section_names[section]}\n\n") else panic("it has another heading")}"
+  })
+}
+
+fn others_in(piece: Piece, section: Int) -> List<Voice> {
+  piece.part_names()[2..].filter_map(name => piece.voice(section, name))
+}
+
+test "a piece's melody shows each section's first playing" (piece: Piece, width: PageWidth) {
+  (x, y) = (played_once(piece, "a"), played_once(piece, "b"))
+  (whole, playings) = (score.read(piece.text()), piece.playings())
+  for section, drawing in section_drawings(
+    combined_melody(whole, joins.check(whole), width),
+    piece,
+  ) {
+    others = others_in(piece, section)
+    rows = drawings.read(drawing, melody_labels + labels(others), marks(piece_signs))
+    expect rows.values()[melody_labels.size..]
+      == others.map(each => expected_row(each, piece_signs))
+
+    first = playings.first_where(each => each.section == section) else panic("it's never played")
+    expect_melody(rows, x, y, first, pieces.listed, piece_signs)
+  }
+}
+
+test "a piece's practice parts have each section as it was typed" (piece: Piece, width: PageWidth) {
+  whole = score.read(piece.text())
+  for name in piece.part_names() {
+    for section, drawing in section_drawings(practice(whole, name, width), piece) {
+      voice = piece.voice(section, name) else {
+        expect drawing == "tacet\n"
+        continue
+      }
+
+      shown = [voice] + others_in(piece, section).filter(other => other != voice)
+      expect drawings.read(drawing, labels(shown), marks(piece_signs)).values()
+        == shown.map(each => expected_row(each, piece_signs))
+    }
+  }
 }
 
 test "the partner's note is drawn in its own octave, even if only the octave differs" {

@@ -20,9 +20,7 @@ const ruler_label = "beat"
 pub fn symbol(start: Ticks, action: Action, overlines: Overlines, legend: Legend) -> Symbol {
   drawn = match action {
     :strike(struck) => struck
-    :rest => Pitch {
-      sign: sign_for(:rest, legend) else panic("a silence comes from a written rest"),
-    }
+    :rest => Pitch { sign: rest_sign(legend) }
     :hold => Pitch { sign: hold_sign(legend) }
   }
 
@@ -40,6 +38,11 @@ fn sign_for(wanted: Meaning, legend: Legend) -> Char? {
 // A combined melody may need holds though no part has any. No legend can use "=" for anything.
 pub fn hold_sign(legend: Legend) -> Char {
   sign_for(:hold, legend) else if legend.in_row.has('-') { '=' } else { '-' }
+}
+
+// A hold at a piece's start is silent, so a melody may need rests too, though no part has any.
+fn rest_sign(legend: Legend) -> Char {
+  sign_for(:rest, legend) else ['.', '0'].first_where(sign => not legend.in_row.has(sign)) else '='
 }
 
 pub fn draw(rows: [Row], cycle: Cycle, legend: Legend, width: Int) -> Text {

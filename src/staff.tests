@@ -58,3 +58,13 @@ test "a legend with no hold gets one that it doesn't use for anything else" {
   legend.in_row['~'] = :hold
   expect hold_sign(legend) == '~'
 }
+
+test "a legend with no rest gets one that it doesn't use for anything else" {
+  var legend = usual_legend()
+  legend.in_row.clear()
+  expect rest_sign(legend) == '.'
+  legend.in_row['.'] = :hold
+  expect rest_sign(legend) == '0'
+  legend.in_row['0'] = :note
+  expect rest_sign(legend) == '='
+}
