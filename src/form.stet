@@ -20,7 +20,47 @@ pub fn Outline.locate(self, found: Mistake) -> Mistake {
 // A score with no section lines is one section with no name. It has no order, since it loops.
 pub data Form { outlines: List<Outline>, order: Order? }
 
+spec fn is_heading(line: Line) -> Bool { line is :entry(entry) and entry.key == "section" }
+
+// Each section runs from its heading to the next one, or to the end.
+spec fn are_the_sections(all: [Outline], page: [Line]) -> Bool {
+  (every each in all {
+    each.start < each.end <= page.size and is_heading(page[each.start])
+  })
+    and (every i in 1..all.size { all[i - 1].end == all[i].start })
+    and (all.size == 0 or all[all.size - 1].end == page.size)
+    and every index, line in page {
+      if is_heading(line) {
+        any each in all { each.start == index }
+      }
+    }
+}
+
 pub fn read(page: [Line], key: Legend) -> Form {
+  claim if succeeds and result.order is none {
+    (every line in page { not is_heading(line) })
+      and result.outlines is [only]
+      and only.start == 0
+      and only.end == page.size
+      and key.cycle == only.cycle
+  }
+
+  // No row is left outside the sections.
+  claim if succeeds and result.order is not none {
+    result.outlines.size > 0
+      and are_the_sections(result.outlines, page)
+      and every index, line in page {
+        if line is :row(_, _) { result.outlines[0].start <= index }
+      }
+  }
+
+  // Every section is played, so none escapes the check.
+  claim if succeeds and result.order is some(whole) {
+    every section in 0..result.outlines.size {
+      any run in whole.runs { run.section == section }
+    }
+  }
+
   outlines = named_outlines(page, key)
   order_line = legend.find(lines.entries(page), :order)
   if outlines.is_empty() {
@@ -42,8 +82,22 @@ pub fn read(page: [Line], key: Legend) -> Form {
 }
 
 fn named_outlines(page: [Line], key: Legend) -> List<Outline> {
+  claim if succeeds { are_the_sections(result, page) }
+
   var found = List<Outline>(), names = Set<Text>()
   for index, line in page {
+    invariant every each in found {
+      each.start < index and each.start < each.end <= page.size and is_heading(page[each.start])
+    }
+
+    invariant every i in 1..found.size { found[i - 1].end == found[i].start }
+    invariant found.size == 0 or found[found.size - 1].end == page.size
+    invariant every done in 0..index {
+      if is_heading(page[done]) {
+        any each in found { each.start == done }
+      }
+    }
+
     :entry(entry) = line else continue
     if entry.key != legend.Key.section.name { continue }
 

@@ -21,6 +21,10 @@ pub type Part { pub readonly name: Text, pub readonly cycle: Cycle, pub readonly
   // A note sounds when it's struck, and a rest is silent.
   claim every cell in @cells { cell.written.action == :hold or sounds_right(cell, none) }
 
+  // A hold carries on the sign before it, and there's more than holds.
+  claim every i in 1..@cells.size { sounds_right(@cells[i], @cells[i - 1].sound) }
+  claim any cell in @cells { cell.written.action != :hold }
+
 pub type Misfit = wrong_length(Ticks) | only_holds
 
 pub fn length(signs: [Written]) -> Ticks { signs.sum(sign => beats.duration(sign.overlines)) }
@@ -44,10 +48,6 @@ pub fn Part.new(take name: Text, signs: [Written], cycle: Cycle) -> Part {
     every i, cell in result.cells {
       cell.written == signs[i] and cell.end - cell.start == beats.duration(signs[i].overlines)
     }
-  }
-
-  claim if succeeds {
-    every i in 1..signs.size { sounds_right(result.cells[i], result.cells[i - 1].sound) }
   }
 
   // The cycle repeats, so the last sign comes before the first.
@@ -87,10 +87,40 @@ fn sound_after(action: Action, before: Pitch?) -> Pitch? {
 // A part has more than holds, so it ends with this sound whatever came before it.
 pub fn Part.last_sound(self) -> Pitch? { @cells[@cells.size - 1].sound }
 
+// `played` has the part's signs at their times. Holds at its start carry on `carried`, and that
+// doesn't change how it ends.
+pub spec fn is_played_after(played: Part, part: Part, carried: Pitch?) -> Bool {
+  last = part.cells.size - 1
+  played.name == part.name
+    and played.cycle == part.cycle
+    and played.cells.size == part.cells.size
+    and (every i, cell in played.cells { is_same_sign(cell, part.cells[i]) })
+    and sounds_right(played.cells[0], carried)
+    and played.cells[last].sound == part.cells[last].sound
+}
+
+spec fn is_same_sign(a: Cell, b: Cell) -> Bool {
+  a.written == b.written and a.start == b.start and a.end == b.end
+}
+
 // Returns the part as it sounds when it follows this note, or silence.
 pub fn Part.after(self, carried: Pitch?) -> Part {
+  claim is_played_after(result, self, carried)
+
   var cells = List<Cell>(), sound = carried
-  for cell in @cells {
+  for at, cell in @cells {
+    invariant cells.size == at and every i, done in cells { is_same_sign(done, @cells[i]) }
+    invariant if at == 0 {
+      sound == carried
+    } else {
+      sounds_right(cells[0], carried) and cells[at - 1].sound == sound
+    }
+
+    invariant every i in 1..at { sounds_right(cells[i], cells[i - 1].sound) }
+    invariant every i in 0..at {
+      @cells[i].written.action == :hold or sound == @cells[at - 1].sound
+    }
+
     sound = sound_after(cell.written.action, sound)
     cells.push(Cell { ..cell, sound })
   }

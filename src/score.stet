@@ -49,8 +49,18 @@ pub fn Score.entrances(self) -> List<Set<Entrance>> {
   order.entrances(played.runs, @sections.size)
 }
 
+// What each player is sounding just before a section that's entered this way.
+spec fn carried(score: Score, entrance: Entrance) -> (Pitch?, Pitch?) {
+  :after(index) = entrance else return (none, none)
+  before = score.sections.get(index) else return (none, none)
+  (before.first.cells.last()?.sound, before.second.cells.last()?.sound)
+}
+
 // Returns a section's pair, as it sounds when it's entered this way.
 pub fn Score.pair(self, section: Size, entrance: Entrance) -> (Part, Part) {
+  claim part.is_played_after(result.0, @sections[section].first, carried(self, entrance).0)
+  claim part.is_played_after(result.1, @sections[section].second, carried(self, entrance).1)
+
   entered = @sections[section]
   :after(before) = entrance else return (entered.first.after(none), entered.second.after(none))
   (
@@ -85,6 +95,8 @@ pub fn read(input: [u8]) -> Score {
 }
 
 fn read_section(outline: Outline, page: [Line], gathered: Signs, key: Legend) -> Section {
+  claim if succeeds { is_read_from(result, outline, page, gathered, key) }
+
   found = rows(page[outline.start..outline.end], outline.start + 1, gathered, key) catch e {
     fail outline.locate(e)
   }
