@@ -32,6 +32,7 @@ pub type Score {
   pub readonly sections: List<Section>,
   pub readonly order: Order?,
 }
+  claim @order is not none or @sections.size == 1
 
 // Returns the pair's names, and then the others in the order of their first rows.
 pub fn Score.part_names(self) -> Set<Text> {
@@ -43,8 +44,19 @@ pub fn Score.part_names(self) -> Set<Text> {
   names
 }
 
+// Says whether the section is ever entered this way. A cycle that loops only follows itself.
+pub spec fn is_entered(score: Score, section: Int, entrance: Entrance) -> Bool {
+  whole = score.order else return section == 0 and entrance == :after(0)
+  order.is_entered(order.played(whole.runs), section, entrance)
+}
+
 // Returns each section's entrances, beginning with that of its first playing.
 pub fn Score.entrances(self) -> List<Set<Entrance>> {
+  claim result.size == @sections.size
+  claim every section in 0..result.size, entrance: Entrance {
+    result[section].has(entrance) == is_entered(self, section, entrance)
+  }
+
   played = @order else return [Set.of([Entrance.after(0)])]
   order.entrances(played.runs, @sections.size)
 }
