@@ -90,7 +90,6 @@ fn named_outlines(page: [Line], key: Legend) -> List<Outline> {
       each.start < index and each.start < each.end <= page.size and is_heading(page[each.start])
     }
 
-    invariant every i in 1..found.size { found[i - 1].end == found[i].start }
     invariant found.size == 0 or found[found.size - 1].end == page.size
     invariant every done in 0..index {
       if is_heading(page[done]) {

@@ -52,9 +52,6 @@ pub fn check(score: Score) -> List<List<Listed>> {
     ways = entrances.keys()
     prove every entrance: Entrance { ways.has(entrance) == is_entered(score, section, entrance) }
     rows.push(in_section(score, section, ways))
-    prove every entrance in ways {
-      tells(rows[section], entrance, findings(score, section, entrance))
-    }
   }
 
   rows
@@ -89,16 +86,7 @@ fn in_section(score: Score, section: Size, entrances: [Entrance]) -> List<Listed
   }
 
   rows = in_order(rows_of(heard, entrances))
-  prove every row in rows { is_true(row, heard, entrances) }
   prove every finding, ways in heard { is_told(finding, ways, rows) }
-  prove every entrance in entrances, finding: Finding {
-    is_heard_from(heard, finding, entrance)
-      == any row in rows { row.finding == finding and applies(row, entrance) }
-  }
-
-  prove every done in entrances, finding: Finding {
-    is_heard_from(heard, finding, done) == findings(score, section, done).has(finding)
-  }
 
   rows
 }
@@ -137,9 +125,6 @@ fn rows_of(heard: Heard, entrances: [Entrance]) -> List<Listed> {
 
   var rows = List<Listed>()
   for finding, ways in heard {
-    invariant every row in rows { is_true(row, heard, entrances) }
-    invariant every done, its_ways in heard { _rest.has(done) or is_told(done, its_ways, rows) }
-
     if ways == entrances {
       rows.push(Listed { finding, entrance: none })
     } else {

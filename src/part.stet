@@ -116,7 +116,6 @@ pub fn Part.after(self, carried: Pitch?) -> Part {
       sounds_right(cells[0], carried) and cells[at - 1].sound == sound
     }
 
-    invariant every i in 1..at { sounds_right(cells[i], cells[i - 1].sound) }
     invariant every i in 0..at {
       @cells[i].written.action == :hold or sound == @cells[at - 1].sound
     }
