@@ -39,14 +39,11 @@ There are none.
 - Lines of music are 80 columns wide unless `--width` says otherwise. A beat is never split, even if it's wider than that.
 
 ### Sections
-- `section = NAME` begins a section, with the rows from there to the next such line. `section = NAME 7+1/2` gives it its own cycle. Otherwise it has the legend's `cycle`, which is needed only then. A name is one word without `*`. The rest of the legend serves all sections.
-- The rules on a part's length, and on nothing but holds, apply in each section. Both of the pair must be in every section. Any other part may be left out, and is silent there.
-- One line such as `order = a*2 b*4 a` says how the piece is played. A count is 1 to 999. Without that line, each section is played once, as written. The piece doesn't loop, even if it has just one section.
-- A hold that begins a section carries on what that part was sounding just before. That's silence at the piece's start, and after a section that leaves the part out.
-- These are refused, with the place and the section's name: a section that breaks these rules, a name used twice, a row above the first section, a bad count, an order that names an unknown section or leaves one out, an order in a score with no sections, and a piece longer than a cycle may be.
-- The check has two more columns, `section` and `when`. Beats count from the section's start, and a finding ends with its section at the latest. One that's the same in all its columns at every playing of its section is listed once, as `always`. Any other is listed once for each way of entering that gives it: `at the start`, or `after NAME`.
+- A piece with sections doesn't loop, even if it has just one. After a section that leaves a part out, that part's hold is silent.
+- These are refused, with the place and the section's name: a section that breaks the rules in README.md, a name used twice, a row above the first section, a bad count, an order that names an unknown section or leaves one out, an order in a score with no sections, and a piece longer than a cycle may be.
+- A finding is `always` only if it's the same in all its columns at every playing, so one whose length depends on the join is listed for each way of entering.
 - The check's rows go by section as written, then by beat, then `at the start` first and the others as their sections are written. The heading counts rows.
-- The melody and practice parts draw each section once, in written order, under `Section NAME`, laid out as a score of its own would be. The melody and its marks show the section's first playing.
-- A line `Order:` comes right under the heading, or under the melody's key. It has the order's words as they were typed, with single spaces, or else the sections' names.
-- Parts outside the pair keep one order throughout, that of their first rows. A part has no row where it's left out, and its own practice part has `tacet` there.
-- `--notes` lists each part through the whole piece as it's played, with beats counted from the piece's start. A note's length runs through its holds across joins, and stops at the piece's end.
+- Each section is laid out as a score of its own would be, under `Section NAME`, with a blank line above and below that.
+- The line `Order:` comes right under the heading, or under the melody's key. It has the order's words as they were typed, with single spaces, or else the sections' names.
+- Parts outside the pair keep one order throughout, that of their first rows. A part has no row where it's left out. Its holds are drawn as written, whatever they carry on.
+- When an unknown key is refused, `section` and `order` are among the keys suggested only if the score already has one of them.

@@ -10,12 +10,13 @@ Build it with `stet build`, which writes tmp/main. Then:
     tmp/main examples/study.txt --melody --width 40
     tmp/main examples/study.txt --practice sangsih   # any part, by its name
     tmp/main examples/study.txt --check
+    tmp/main examples/piece.txt                      # a piece with sections and repeats
     tmp/main --notes < examples/study.txt            # every note's beat and length, as it was read
 
 It exits with 1 if it printed a check that found something, 2 if the score or an option was refused,
 3 if output was lost, 141 if a pipe's reader stopped early, and otherwise 0. A refusal gives the line
 and column of the character that's wrong, or the start of the line for a mistake in the legend, a
-part's name or a part's length.
+section's line, the order, a part's name or a part's length.
 
 ## Writing a score
 
@@ -80,8 +81,9 @@ beat   length  polos at  sangsih at  what happens
 4+1/2  1/2     16:44     21:44       clash: 3+5 isn't on your list
 ```
 
-**The legend** is the `key = value` lines. It needs `cycle`, `notes` and `pair`. A sign is one
-character, a key may list several with spaces between them, and a sign that isn't listed is refused.
+**The legend** is the `key = value` lines. It needs `notes` and `pair`, and `cycle` unless every
+section has its own. A sign is one character, a key may list several with spaces between them, and a
+sign that isn't listed is refused.
 
 | Key | Gives |
 |-|-|
@@ -93,6 +95,7 @@ character, a key may list several with spaces between them, and a sign that isn'
 | `high`, `low`, `overline` | the signs that are typed on the lines above and below a row |
 | `together` | the notes that the pair may sound at once. `1^` is a high 1, and `6v` a low 6 |
 | `title` | a heading for the music |
+| `section`, `order` | the sections of a whole piece, and how they're played. See below |
 
 **A row** begins with its part's name and a colon. More rows with that name continue the part. Each
 note, gong mark, rest or hold lasts a beat, and each overline in its column halves that. Every part,
@@ -103,8 +106,74 @@ line, but one on a bar line alone is refused, and so is a combining one.
 dots make two octaves. A dot that touches no note, or one above and one below, is refused. A blank
 line between two rows keeps their dots apart.
 
+**Take care: a dot that's typed above an overline never raises the note under it.** If the row above
+has a note right over that dot, the dot lowers that note, with no warning. Otherwise it's refused.
+`--notes` shows where each dot went.
+
 Unicode's combining dots (U+0307, U+0323) and overlines (U+0305, U+0304, U+033F) work too, and need
 no line in the legend.
+
+## A piece with sections
+
+A score with no sections is one gong cycle, which loops. This is examples/piece.txt, which is played
+through once:
+
+```
+title    = Small piece
+cycle    = 4
+notes    = 1 2 3 5 6
+gongs    = G P
+rest     = .
+hold     = -
+overline = _
+pair     = polos sangsih
+together = 3+6
+order    = pengawak*2 pengecet*3 pengawak
+
+section = pengawak
+polos:   - 1 . 3
+sangsih: . . 2 .
+jublag:  1 - 3 -
+gong:    . P . G
+
+section = pengecet 2
+         ___ ___
+polos:   - 5 . 5
+         ___ ___
+sangsih: 6 . . .
+gong:    .   G
+```
+
+Its polos begins each section with a hold, so what's heard there depends on what came before:
+
+```
+Check of polos and sangsih: 2 holes, 1 clash
+
+section   beat  length  polos at  sangsih at  when            what happens
+pengawak  1     1       13:10     14:10       at the start    hole: neither player sounds
+pengecet  1     1/2     20:10     22:10       after pengecet  clash: 5+6 isn't on your list
+pengecet  2     1/2     20:14     22:14       always          hole: neither player sounds
+```
+
+**A section** has the rows from its `section` line to the next. Its name is one word without `*`, and
+may be followed by a cycle of its own. The rest of the legend serves all sections. Both of the pair
+must be in every section. Any other part may be left out, and is silent there. A part that's there has
+to fill the section's cycle, with more than holds.
+
+**The order** has to name every section, and a count is 1 to 999. Without an order, each section is
+played once, as written. A hold that begins a section carries on what that part was sounding just
+before, which is silence at the piece's start.
+
+**The check** counts beats from the section's start, and a finding ends with its section at the latest.
+One that's the same at every playing of its section is listed once, as `always`. Any other is listed for
+each way of entering that gives it: `at the start`, or `after` the section that's played just before.
+
+**The melody and the practice parts** give the order, and then draw each section once, as written. The
+melody and its marks show a section's first playing, so the clash above is only in the check. A part's
+own practice part has `tacet` where it's left out.
+
+**`--notes`** lists each part through the whole piece, repeats included, with beats counted from the
+piece's start. A note's length runs through its holds across joins, and stops at the piece's end.
 
 ## What's proved, and what's only tested
 
@@ -118,29 +187,41 @@ that's accepted, it's proved that:
   stacked on it or combined with it, upward for high ones and downward for low ones.
 - A sign lasts exactly a beat, halved once for each overline that's typed above it in its column or
   combined with it. A bar line takes no time, and has no combining mark.
-- Each name that begins a row has exactly one part, and the pair is the two that the legend names, in
-  that order. A part has all the signs of its rows, in order, and no others.
-- Every part fills the cycle, with no gap or overlap. A note sounds through its holds, even over the
-  end of the cycle, and a rest is silent.
-- At every instant, a hole is found exactly when neither player sounds. A clash is found exactly when
-  both do and those two notes aren't on the list.
-- The combined melody has every note that either player strikes, at its time and as that player's,
-  and no other. It rests exactly when both players are silent, and otherwise some note rings.
+- Each section runs from its `section` line to the next, no row is outside the sections, and the order
+  plays every one. A score with no such line is a single section, with the legend's cycle.
+- In each section, each name that begins a row has exactly one part, and the pair is the two that the
+  legend names, in that order. A part has all the signs of its rows there, in order, and no others.
+- Every part in a section fills that section's cycle, with no gap or overlap. A note sounds through its
+  holds, and a rest is silent.
+- A player's hold at the start of a section carries on what that player sounded at the end of the one
+  before, or silence at the piece's start. In a score with no sections, it carries on from the end of
+  the cycle.
+- At every instant of every playing, with all the repeats written out, the check has a hole for that
+  playing exactly when neither player sounds. It has a clash exactly when both do and those two notes
+  aren't on the list. It has no row for a join that's never played.
+- However a section is entered, its combined melody has every note that either player strikes, at its
+  time and as that player's, and no other. It rests exactly when both players are silent, and otherwise
+  some note rings.
 
 Only tested:
 - Splitting and sorting the lines, and so that a line of dots is never taken for a part's row, or for
   more of a comment.
-- Finding the columns, and reading the legend, with its cycle and its list.
+- Finding the columns, and reading the legend, with its cycle and its list, each section's name and
+  cycle, and the order's names and counts. So is the order that's used when none is given.
 - That a well-written score is accepted, that a typed overline with no sign under it is refused, and
   what each refusal says.
 - Where one finding ends and the next begins, and the places that it names.
+- That a finding that's heard at every playing is listed just once, and the order of the check's rows.
+- That the melody shows a section's first playing, and the beats and lengths that `--notes` lists.
 - All that's drawn or printed, the practice parts included, and the exit codes.
 
 The tests generate scores with different legends, layouts and page widths, and up to four parts beside
 the pair, in rhythms down to an eighth of a beat. They read each row of the melody and of the practice
 parts back by its columns, and compare those, the check and the list of notes with a plain model. They
-also give those scores comments, other line endings and stray characters. The built program is run on
-a score of 20,000 beats, and on a sign with 30 overlines.
+also give those scores comments, other line endings and stray characters. They generate pieces of up to
+four sections too, and compare all that's printed with a model that plays every repeat. The built
+program is run on a score of 20,000 beats, on a sign with 30 overlines, on a piece with 5,000 sections,
+and, without `--notes`, on a piece of 2^32 beats.
 
 Checked at run time: it isn't proved that the program never panics. An overflow or an index that's out
 of range would stop it, and not give a wrong answer.

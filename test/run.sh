@@ -24,6 +24,9 @@ examples=$(dirname "$0")/../examples
 expect_exit 0 "$PROGRAM" --notes "$examples/study.txt"
 expect_text out 'sangsih  1^    3      1/4     21:30'
 
+expect_exit 1 "$PROGRAM" "$examples/piece.txt"
+expect_text out "after pengecet  clash: 5+6 isn't on your list"
+
 expect_exit 2 "$PROGRAM" missing
 expect_text err 'no such file or folder'
 
