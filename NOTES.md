@@ -1,7 +1,8 @@
 # Notes
 
 ## Open questions about the spec
-There are none.
+1. Does a clash still come "in a row" if something that's fine is played between its strokes, such as one player's note alone? For now it doesn't, and gets a new row. One row would cover beats that have no clash, against rule 5.
+2. What if a join changes how many times a clash comes in a row? For now each way of entering gets one whole row, as it does for a hole, such as `after a … (3 times)` and `at the start … (2 times)`. Both count the strokes that they share. The other choice is an `always` row for those strokes, and another row for what the join adds.
 
 ## Rules that must always hold
 1. An octave dot belongs to exactly one note, and is never read as a rest.
@@ -11,6 +12,7 @@ There are none.
 5. I'm told of every hole and every unlisted pair of notes that's heard when the piece is played in its order, at every join and repeat, and of none that isn't.
 6. The combined melody has every note that either player strikes, at its time, and no other.
 7. A practice part says just what I wrote for that player.
+8. The number on a clash's row is exactly how many rows it would take if every stroke had its own.
 
 ## Other rules
 - Time comes from the signs alone. Rows of different parts don't have to line up.
@@ -21,7 +23,8 @@ There are none.
 - An entry on the composer's list covers those two notes in exactly those octaves, whichever player has which. Unisons and octaves have to be listed too.
 - Only the pair is checked. The slower part neither fills a hole nor makes a clash.
 - A hold after a rest is more rest. A score with no sections loops, so there a hold at the start of a part carries on from the end of the cycle. A part with nothing but holds is refused.
-- A hole, or a clash with no new stroke, is one finding. One that runs over the end of the cycle is listed at both ends, and counted twice.
+- A hole is one row of the check, and so is a clash that comes several times with nothing in between. One that runs over the end of the cycle is listed at both ends, and counted twice.
+- A clash comes once where it begins, even if that's only a hold, and once more whenever either player or both strike it again. The melody has a `!` for each time. The row's number has commas from 1,000 on, as the heading's numbers do.
 - A line with only a comment counts as a blank line, so it parts a dot or an overline from its row.
 - Only a note takes octave dots, on one side only, and the dots in a stack have to be the same sign.
 - An overline with no sign under it is refused, and so are a gong mark in the pair's parts, a tab in the music, and a control character outside a comment.
@@ -41,7 +44,7 @@ There are none.
 ### Sections
 - A piece with sections doesn't loop, even if it has just one. After a section that leaves a part out, that part's hold is silent.
 - These are refused, with the place and the section's name: a section that breaks the rules in README.md, a name used twice, a row above the first section, a bad count, an order that names an unknown section or leaves one out, an order in a score with no sections, and a piece longer than a cycle may be.
-- A finding is `always` only if it's the same in all its columns at every playing, so one whose length depends on the join is listed for each way of entering.
+- A finding is `always` only if it's the same in all its columns at every playing, so one whose beat, length or number depends on the join is listed for each way of entering.
 - The check's rows go by section as written, then by beat, then `at the start` first and the others as their sections are written. The heading counts rows.
 - Each section is laid out as a score of its own would be, under `Section NAME`, with a blank line above and below that.
 - The line `Order:` comes right under the heading, or under the melody's key. It has the order's words as they were typed, with single spaces, or else the sections' names.
