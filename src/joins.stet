@@ -6,10 +6,6 @@ import ./score { Score, is_entered }
 // A row of the check. It has no entrance if it's heard at every playing of its section.
 pub data Listed { finding: Finding, entrance: Entrance? }
 
-pub fn Listed.is_heard(self, entered: Entrance) -> Bool {
-  @entrance is none or @entrance == entered
-}
-
 spec fn applies(row: Listed, entered: Entrance) -> Bool {
   if row.entrance is some(only) { only == entered } else { true }
 }

@@ -38,20 +38,22 @@ fn with_usual_reports(options: Options, piece: Score) -> Options {
 }
 
 fn reports(piece: Score, options: Options) -> Output {
-  listed = joins.check(piece)
   has_music = options.melody or not options.practice.is_empty()
 
   var texts = List<Text>()
   if has_music and not piece.legend.title.is_empty() { texts.push("{piece.legend.title}\n") }
-  if options.melody {
-    texts.push(report.combined_melody(piece, listed, options.width))
-  }
-
+  if options.melody { texts.push(report.combined_melody(piece, options.width)) }
   for name in options.practice { texts.push(report.practice(piece, name, options.width)) }
 
   if options.notes { texts.push(report.timed_notes(piece)) }
-  if options.check { texts.push(report.check(piece, listed)) }
-  has_findings = options.check and listed.any(rows => not rows.is_empty())
+
+  var has_findings = false
+  if options.check {
+    listed = joins.check(piece)
+    texts.push(report.check(piece, listed))
+    has_findings = listed.any(rows => not rows.is_empty())
+  }
+
   Output { text: texts.join("\n"), has_findings }
 }
 

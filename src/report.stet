@@ -122,13 +122,13 @@ const hole_mark: Char = '?'
 const clash_mark: Char = '!'
 
 // Draws the pair's melody at each section's first playing.
-pub fn combined_melody(score: Score, listed: [List<Listed>], width: Int) -> Text {
+pub fn combined_melody(score: Score, width: Int) -> Text {
   legend = score.legend
   entrances = score.entrances()
   music = by_section(score, (index, others) => {
     entrance = entrances[index].keys()[0]
     (first, second) = score.pair(index, entrance)
-    findings = listed[index].filter(row => row.is_heard(entrance)).map(row => row.finding)
+    findings = interlock.findings(first, second, legend.together)
     under = others.map(other => as_written(other, legend))
     staff.draw(melody_rows(first, second, findings, legend) + under, first.cycle, legend, width)
   })

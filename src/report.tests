@@ -189,7 +189,7 @@ test "each practice part is drawn as it was typed, above all the parts that aren
 
 test "a line of music is too wide only if it has just one beat" (draft: Draft, width: PageWidth) {
   piece = score.read(draft.text())
-  drawing = each(combined_melody(piece, [[]], width), practice(piece, "a", width))
+  drawing = each(combined_melody(piece, width), practice(piece, "a", width))
   var beat_count = 0
   for line in drawing.lines() {
     if line.starts_with("beat ") { beat_count = line.words().count() - 1 }
@@ -234,7 +234,7 @@ fn heard(melody: [Drawn], signs: Spelling) -> List<Text> {
 test "every row of the melody that's drawn agrees with the model" (draft: Draft, width: PageWidth) {
   piece = score.read(draft.text())
   voices = draft.voices()
-  drawing = combined_melody(piece, joins.check(piece), width)
+  drawing = combined_melody(piece, width)
   signs = draft.printed_signs()
   rows = drawings.read(drawing, melody_labels + labels(voices[2..]), marks(signs))
   expect rows.values()[melody_labels.size..] == voices[2..].map(each => expected_row(each, signs))
@@ -442,10 +442,7 @@ fn others_in(piece: Piece, section: Int) -> List<Voice> {
 test "a piece's melody shows each section's first playing" (piece: Piece, width: PageWidth) {
   (x, y) = (played_once(piece, "a"), played_once(piece, "b"))
   (whole, playings) = (score.read(piece.text()), piece.playings())
-  for section, drawing in section_drawings(
-    combined_melody(whole, joins.check(whole), width),
-    piece,
-  ) {
+  for section, drawing in section_drawings(combined_melody(whole, width), piece) {
     others = others_in(piece, section)
     rows = drawings.read(drawing, melody_labels + labels(others), marks(piece_signs))
     expect rows.values()[melody_labels.size..]
@@ -474,7 +471,7 @@ test "a piece's practice parts have each section as it was typed" (piece: Piece,
 
 test "the partner's note is drawn in its own octave, even if only the octave differs" {
   piece = samples.score_of("3", ["a: 1 1 1\u{323}", "b: 1\u{323} 1 1"])
-  drawing = combined_melody(piece, [[]], 80)
+  drawing = combined_melody(piece, 80)
   expect drawings.read(drawing, melody_labels, Marks { high: ".", low: ".", overline: "_" })["with"]
     == [Drawn { start: 0, name: "1v" }, Drawn { start: 16, name: "1" }]
 }
