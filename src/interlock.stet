@@ -8,8 +8,16 @@ import ./weave { Span }
 
 pub type Trouble = hole | clash(first: Pitch, second: Pitch)
 
-// The places are those of each player's sign as the trouble begins.
-pub data Finding { start: Ticks, end: Ticks, trouble: Trouble, first_at: Place, second_at: Place }
+// The places are those of each player's sign as the trouble begins. `times` is above 1 only for a
+// clash that's been folded together with its repeats.
+pub data Finding {
+  start: Ticks,
+  end: Ticks,
+  trouble: Trouble,
+  first_at: Place,
+  second_at: Place,
+  times: Int = 1,
+}
 
 spec fn is_listed(a: Pitch, b: Pitch, together: [Chord]) -> Bool {
   any chord in together {
@@ -114,4 +122,28 @@ spec fn is_reported(span: Span, found: [Finding], together: [Chord]) -> Bool {
     and every finding in found {
       if finding.start < span.end and span.start < finding.end { trouble == finding.trouble }
     }
+}
+
+// Returns the findings, with just one for a clash that comes several times in a row.
+pub fn folded_findings(first: Part, second: Part, together: [Chord]) -> List<Finding> {
+  require first.cycle == second.cycle
+
+  folded(findings(first, second, together))
+}
+
+fn folded(found: [Finding]) -> List<Finding> {
+  var rows = List<Finding>()
+  for finding in found {
+    if edit rows.last() is some(last)
+        and finding.trouble is :clash(_, _)
+        and last.trouble == finding.trouble
+        and last.end == finding.start {
+      last.end = finding.end
+      last.times += 1
+    } else {
+      rows.push(finding)
+    }
+  }
+
+  rows
 }

@@ -55,11 +55,11 @@ pub fn check(score: Score) -> List<List<Listed>> {
 
 fn findings(score: Score, section: Size, entrance: Entrance) -> List<Finding> {
   claim if score.pair(section, entrance) returns pair {
-    result == interlock.findings(pair.0, pair.1, score.legend.together)
+    result == interlock.folded_findings(pair.0, pair.1, score.legend.together)
   }
 
   (first, second) = score.pair(section, entrance)
-  interlock.findings(first, second, score.legend.together)
+  interlock.folded_findings(first, second, score.legend.together)
 }
 
 fn in_section(score: Score, section: Size, entrances: [Entrance]) -> List<Listed> {

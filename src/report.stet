@@ -56,6 +56,7 @@ const when_column = 5
 
 fn check_row(score: Score, section: Section, row: Listed) -> List<Text> {
   finding = row.finding
+  times = if finding.times > 1 { " ({finding.times.with_commas()} times)" } else { "" }
   [
     section.name,
     beats.position(finding.start),
@@ -69,7 +70,7 @@ fn check_row(score: Score, section: Section, row: Listed) -> List<Text> {
     },
     match finding.trouble {
       :hole => "hole: neither player sounds"
-      :clash(a, b) => "clash: {a.text()}+{b.text()} isn't on your list"
+      :clash(a, b) => "clash: {a.text()}+{b.text()} isn't on your list{times}"
     },
   ]
 }

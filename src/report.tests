@@ -304,7 +304,7 @@ fn typed_at(page: Page, voice: Voice, at: Int) -> Text {
 }
 
 // A finding within one playing, in eighths from that playing's start.
-data Heard { start: Int, end: Int, trouble: Text }
+data Heard { start: Int, end: Int, trouble: Text, times: Int = 1 }
 
 fn heard_in(x: [Int], y: [Int], playing: Playing, chords: [(Int, Int)]) -> List<Heard> {
   var found = List<Heard>()
@@ -321,11 +321,29 @@ fn heard_in(x: [Int], y: [Int], playing: Playing, chords: [(Int, Int)]) -> List<
   found
 }
 
-fn what_happens(trouble: Str) -> Text {
-  if trouble == "hole" {
+// A row of the check lasts as long as its trouble does, and counts the findings in that time.
+fn rows_in(x: [Int], y: [Int], playing: Playing, chords: [(Int, Int)]) -> List<Heard> {
+  troubles =
+    List.filled_by(playing.end - playing.start, at => trouble_at(x, y, playing.start + at, chords))
+  heard = heard_in(x, y, playing, chords)
+  var rows = List<Heard>()
+  for start, now in troubles {
+    trouble = now else continue
+    if start > 0 and troubles[start - 1] == now { continue }
+    end = start + (troubles[start..].find_where(later => later != now) else (troubles.size - start))
+    rows.push(Heard { start, end, trouble, times: heard.count(each => start <= each.start < end) })
+  }
+
+  rows
+}
+
+fn what_happens(row: Heard) -> Text {
+  if row.trouble == "hole" {
     "hole: neither player sounds"
+  } else if row.times == 1 {
+    "clash: {row.trouble} isn't on your list"
   } else {
-    "clash: {trouble} isn't on your list"
+    "clash: {row.trouble} isn't on your list ({row.times} times)"
   }
 }
 
@@ -341,10 +359,10 @@ test "the check that's printed agrees with the model" (draft: Draft) {
   (page, voices) = (draft.page(), draft.voices())
   (x, y) = (played(voices[0].music), played(voices[1].music))
   whole = Playing { section: 0, start: 0, end: x.size }
-  rows = heard_in(x, y, whole, draft.listed()).map(each => {
+  rows = rows_in(x, y, whole, draft.listed()).map(each => {
     places = voices[..2].map(voice => typed_at(page, voice, each.start)).join(" ")
     time = "{in_beats(each.start + 8)} {in_beats(each.end - each.start)}"
-    "{time} {places} {what_happens(each.trouble)}"
+    "{time} {places} {what_happens(each)}"
   })
 
   piece = score.read(page.text)
@@ -360,7 +378,7 @@ test "a piece's check agrees with playing it through" (piece: Piece) {
   (x, y) = (played_once(piece, "a"), played_once(piece, "b"))
   (x_slots, y_slots) = (piece.slots("a"), piece.slots("b"))
   playings = piece.playings()
-  heard = playings.map(playing => heard_in(x, y, playing, pieces.listed))
+  heard = playings.map(playing => rows_in(x, y, playing, pieces.listed))
 
   // Each row has its section, its beat and the section before, to sort by.
   var rows = List<(Int, Int, Int, Text)>()
@@ -382,7 +400,7 @@ test "a piece's check agrees with playing it through" (piece: Piece) {
       time = "{in_beats(each.start + 8)} {in_beats(each.end - each.start)}"
       slot = playing.start + each.start
       places = "{x_slots[slot].place} {y_slots[slot].place}"
-      text = "{section_names[playing.section]} {time} {places} {when} {what_happens(each.trouble)}"
+      text = "{section_names[playing.section]} {time} {places} {when} {what_happens(each)}"
       rows.push_unique((playing.section, each.start, before, text))
     }
   }
