@@ -52,23 +52,31 @@ spec fn is_during(cell: Cell, time: Int) -> Bool { cell.start <= time < cell.end
 
 spec fn covers(finding: Finding, time: Int) -> Bool { finding.start <= time < finding.end }
 
-pub fn findings(first: Part, second: Part, together: [Chord]) -> List<Finding> {
-  require first.cycle == second.cycle
-  claim every finding in result { finding.start < finding.end <= first.cycle }
-  claim every k in 1..result.size { result[k - 1].end <= result[k].start }
+spec fn is_in_order(found: [Finding]) -> Bool {
+  every k in 0..found.size, l in k + 1..found.size { found[k].end <= found[l].start }
+}
 
-  // At every instant, any trouble is reported, and whatever is reported is the trouble.
-  claim every a in first.cells, b in second.cells {
+// At every instant, any trouble is reported, and whatever is reported is the trouble.
+spec fn tells_the_trouble(found: [Finding], first: Part, second: Part, together: [Chord]) -> Bool {
+  every a in first.cells, b in second.cells {
     trouble = judge(a.sound, b.sound, together)
     every time: Int {
       if is_during(a, time) and is_during(b, time) {
-        (trouble is none or any finding in result { covers(finding, time) })
-          and every finding in result {
+        (trouble is none or any finding in found { covers(finding, time) })
+          and every finding in found {
             if covers(finding, time) { trouble == finding.trouble }
           }
       }
     }
   }
+}
+
+pub fn findings(first: Part, second: Part, together: [Chord]) -> List<Finding> {
+  require first.cycle == second.cycle
+  claim every finding in result { finding.start < finding.end <= first.cycle }
+  claim is_in_order(result)
+  claim every finding in result { finding.times == 1 }
+  claim tells_the_trouble(result, first, second, together)
 
   in_spans(weave.spans(first, second), together)
 }
@@ -81,7 +89,8 @@ fn in_spans(spans: [Span], together: [Chord]) -> List<Finding> {
     finding.start < finding.end and any span in spans { span.end == finding.end }
   }
 
-  claim every k in 1..result.size { result[k - 1].end <= result[k].start }
+  claim is_in_order(result)
+  claim every finding in result { finding.times == 1 }
   claim every span in spans { is_reported(span, result, together) }
 
   var found = List<Finding>()
@@ -127,13 +136,75 @@ spec fn is_reported(span: Span, found: [Finding], together: [Chord]) -> Bool {
 // Returns the findings, with just one for a clash that comes several times in a row.
 pub fn folded_findings(first: Part, second: Part, together: [Chord]) -> List<Finding> {
   require first.cycle == second.cycle
+  claim every row in result { row.start < row.end <= first.cycle }
+  claim is_in_order(result)
+  claim tells_the_trouble(result, first, second, together)
+  claim if findings(first, second, together) returns found {
+    every row in result { stands_for(row, found) }
+  }
+
+  // No row stops short, only for the next to go on with the same clash.
+  claim every k in 1..result.size { not is_same_clash_again(result[k - 1], result[k]) }
 
   folded(findings(first, second, together))
 }
 
+spec fn is_same_clash_again(before: Finding, next: Finding) -> Bool {
+  before.end == next.start and before.trouble == next.trouble and next.trouble != :hole
+}
+
+// The row's number counts the findings in its time. It has the beat and the places of the first,
+// and ends with the last. A hole is left as it is.
+spec fn stands_for(row: Finding, found: [Finding]) -> Bool {
+  row.times == found.count(each => covers(row, each.start))
+    and (any each in found { begins_as(row, each) })
+    and (any each in found { each.end == row.end })
+    and (row.trouble != :hole or found.has(row))
+}
+
+spec fn begins_as(row: Finding, first: Finding) -> Bool {
+  row.start == first.start
+    and row.trouble == first.trouble
+    and row.first_at == first.first_at
+    and row.second_at == first.second_at
+}
+
+spec fn is_inside(finding: Finding, row: Finding) -> Bool {
+  row.start <= finding.start and finding.end <= row.end and row.trouble == finding.trouble
+}
+
+// At every instant of the row, some finding has its trouble.
+spec fn is_filled(row: Finding, found: [Finding]) -> Bool {
+  every time: Int {
+    if covers(row, time) {
+      any each in found { covers(each, time) and each.trouble == row.trouble }
+    }
+  }
+}
+
 fn folded(found: [Finding]) -> List<Finding> {
+  proved require every each in found { each.start < each.end and each.times == 1 }
+  proved require is_in_order(found)
+  claim is_in_order(result)
+  claim every row in result { row.start < row.end and stands_for(row, found) }
+  claim every row in result { is_filled(row, found) }
+  claim every each in found {
+    any row in result { is_inside(each, row) }
+  }
+
+  claim every k in 1..result.size { not is_same_clash_again(result[k - 1], result[k]) }
+
   var rows = List<Finding>()
-  for finding in found {
+  for at, finding in found {
+    invariant is_in_order(rows)
+    invariant every row in rows { row.start < row.end and stands_for(row, found[..at]) }
+    invariant every row in rows { is_filled(row, found) }
+    invariant every each in found[..at] {
+      any row in rows { is_inside(each, row) }
+    }
+
+    invariant every k in 1..rows.size { not is_same_clash_again(rows[k - 1], rows[k]) }
+
     if edit rows.last() is some(last)
         and finding.trouble is :clash(_, _)
         and last.trouble == finding.trouble
