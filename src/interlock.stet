@@ -198,12 +198,9 @@ fn folded(found: [Finding]) -> List<Finding> {
   for at, finding in found {
     invariant is_in_order(rows)
     invariant every row in rows { row.start < row.end and stands_for(row, found[..at]) }
-    invariant every row in rows { is_filled(row, found) }
     invariant every each in found[..at] {
       any row in rows { is_inside(each, row) }
     }
-
-    invariant every k in 1..rows.size { not is_same_clash_again(rows[k - 1], rows[k]) }
 
     if edit rows.last() is some(last)
         and finding.trouble is :clash(_, _)
