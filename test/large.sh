@@ -1,6 +1,6 @@
 #!/bin/sh
-# Runs a score far longer than any real one through every report, and then the finest rhythm that
-# can be counted.
+# Runs a score far longer than any real one through every report, then one that's a single clash
+# throughout, and then the finest rhythm that can be counted.
 set -e
 
 beats=20000
@@ -22,6 +22,18 @@ test "$code" = 1
 grep -qxF "Check of polos and sangsih: 20,000 holes, 20,000 clashes" out
 test "$(grep '^melody:' out | grep -o '6 1 2 \.' | wc -l)" -eq "$beats"
 test "$(grep -c '^sangsih  1^ ' out)" -eq "$beats"
+
+awk -v beats="$beats" 'BEGIN {
+  print "cycle = " beats "\nnotes = 3 5\noverline = _\npair = a b"
+  for (beat = 0; beat < beats; beat++) print "   _______\n   _______\na: 3 3 3 3\nb: 5"
+}' > same.txt
+
+code=0
+"$PROGRAM" same.txt > out || code=$?
+test "$code" = 1
+grep -qxF "Check of a and b: 0 holes, 1 clash" out
+grep -qxF "1     20000   7:4   8:4   clash: 3+5 isn't on your list (80,000 times)" out
+test "$(grep '^check ' out | grep -o '!' | wc -l)" -eq $((4 * beats))
 
 # The first player leaves only the last 1/2^30 of the beat open.
 awk 'BEGIN {
