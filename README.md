@@ -113,6 +113,36 @@ has a note right over that dot, the dot lowers that note, with no warning. Other
 Unicode's combining dots (U+0307, U+0323) and overlines (U+0305, U+0304, U+033F) work too, and need
 no line in the legend.
 
+## A clash that keeps coming
+
+When the same clash comes several times in a row, the check lists it once. Here the pair begins with
+three strokes of 3 against 5:
+
+```
+beat    1     2     3     4
+        ___   ___
+melody: 3 3   3 1   .     2
+with    5 5   5           1
+player  + +   + p         +
+check   ! !   !     ?     !
+gong:   .     P     .     G
+
+Check of polos and sangsih: 1 hole, 2 clashes
+
+beat  length  polos at  sangsih at  what happens
+1     1+1/2   13:10     15:10       clash: 3+5 isn't on your list (3 times)
+3     1       13:18     15:18       hole: neither player sounds
+4     1       13:20     15:20       clash: 2+1 isn't on your list
+```
+
+The row has the beat and the places of the first one, and lasts to the end of the last. The heading
+counts it once, and the melody keeps a `!` under every stroke. It makes no difference whether both
+players strike again, or one holds.
+
+The same clash is the same two notes, in the same octaves, with the same player on each, so 3+5, 5+3
+and 3+5^ are three clashes. A row ends as soon as anything else is heard, even a note that's played
+alone, and at the latest with its section or the cycle.
+
 ## A piece with sections
 
 A score with no sections is one gong cycle, which loops. This is examples/piece.txt, which is played
@@ -166,7 +196,9 @@ before, which is silence at the piece's start.
 
 **The check** counts beats from the section's start, and a finding ends with its section at the latest.
 One that's the same at every playing of its section is listed once, as `always`. Any other is listed for
-each way of entering that gives it: `at the start`, or `after` the section that's played just before.
+each way of entering that gives it: `at the start`, or `after` the section that's played just before. So
+if a join makes a clash come more times in a row, each way of entering has a whole row for it, with
+its own number.
 
 **The melody and the practice parts** give the order, and then draw each section once, as written. The
 melody and its marks show a section's first playing, so the clash above is only in the check. A part's
@@ -199,6 +231,9 @@ that's accepted, it's proved that:
 - At every instant of every playing, with all the repeats written out, the check has a hole for that
   playing exactly when neither player sounds. It has a clash exactly when both do and those two notes
   aren't on the list. It has no row for a join that's never played.
+- At every playing, a row's number is exactly how many single findings are folded into it. It has the
+  beat and the places of the first, and ends with the last. The same clash never goes straight on in
+  another row, and folding leaves each hole as it is.
 - However a section is entered, its combined melody has every note that either player strikes, at its
   time and as that player's, and no other. It rests exactly when both players are silent, and otherwise
   some note rings.
@@ -210,9 +245,11 @@ Only tested:
   cycle, and the order's names and counts. So is the order that's used when none is given.
 - That a well-written score is accepted, that a typed overline with no sign under it is refused, and
   what each refusal says.
-- Where one finding ends and the next begins, and the places that it names.
+- Where one single finding ends and the next begins, so that each new stroke of a clash counts once, and
+  the places that it names.
 - That a finding that's heard at every playing is listed just once, and the order of the check's rows.
-- That the melody shows a section's first playing, and the beats and lengths that `--notes` lists.
+- That the melody shows a section's first playing, with a mark for each single finding, and the beats
+  and lengths that `--notes` lists.
 - All that's drawn or printed, the practice parts included, and the exit codes.
 
 The tests generate scores with different legends, layouts and page widths, and up to four parts beside
@@ -220,8 +257,8 @@ the pair, in rhythms down to an eighth of a beat. They read each row of the melo
 parts back by its columns, and compare those, the check and the list of notes with a plain model. They
 also give those scores comments, other line endings and stray characters. They generate pieces of up to
 four sections too, and compare all that's printed with a model that plays every repeat. The built
-program is run on a score of 20,000 beats, on a sign with 30 overlines, on a piece with 5,000 sections,
-and, without `--notes`, on a piece of 2^32 beats.
+program is run on a score of 20,000 beats, on a clash that comes 80,000 times, on a sign with 30
+overlines, on a piece with 5,000 sections, and, without `--notes`, on a piece of 2^32 beats.
 
 Checked at run time: it isn't proved that the program never panics. An overflow or an index that's out
 of range would stop it, and not give a wrong answer.
