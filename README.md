@@ -215,8 +215,9 @@ that's accepted, it's proved that:
 - Each sign in a row means what the legend says. No dot adds, removes or changes a rest.
 - All that's typed above or below the rows is one of the legend's dots or overlines, with no combining
   mark on it.
-- Each stack of typed dots touches exactly one note. A note's octave is the number of dots that are
-  stacked on it or combined with it, upward for high ones and downward for low ones.
+- Each stack of typed dots touches exactly one note. A note is an octave higher for each high dot that's
+  stacked right above it or combined with it, and likewise lower for each low dot. A dot above its
+  overline doesn't count.
 - A sign lasts exactly a beat, halved once for each overline that's typed above it in its column or
   combined with it. A bar line takes no time, and has no combining mark.
 - Each section runs from its `section` line to the next, no row is outside the sections, and the order
@@ -231,9 +232,9 @@ that's accepted, it's proved that:
 - At every instant of every playing, with all the repeats written out, the check has a hole for that
   playing exactly when neither player sounds. It has a clash exactly when both do and those two notes
   aren't on the list. It has no row for a join that's never played.
-- At every playing, a row's number is exactly how many single findings are folded into it. It has the
-  beat and the places of the first, and ends with the last. The same clash never goes straight on in
-  another row, and folding leaves each hole as it is.
+- A clash that keeps coming is one row, until it stops or its section or cycle ends. The row's number is
+  exactly how many strokes of the clash were found in that time. It has the beat and the places of the
+  first, and ends with the last. Finding the strokes is only tested.
 - However a section is entered, its combined melody has every note that either player strikes, at its
   time and as that player's, and no other. It rests exactly when both players are silent, and otherwise
   some note rings.
@@ -245,11 +246,12 @@ Only tested:
   cycle, and the order's names and counts. So is the order that's used when none is given.
 - That a well-written score is accepted, that a typed overline with no sign under it is refused, and
   what each refusal says.
-- Where one single finding ends and the next begins, so that each new stroke of a clash counts once, and
-  the places that it names.
-- That a finding that's heard at every playing is listed just once, and the order of the check's rows.
-- That the melody shows a section's first playing, with a mark for each single finding, and the beats
-  and lengths that `--notes` lists.
+- That a clash counts once where it begins and once at each new stroke, that a hole is a single row, and
+  that a row's lines and columns point to the right signs.
+- That no row of the check is listed twice, that one that's heard at every playing says `always`, and the
+  order of the rows.
+- That the melody shows a section's first playing, with a mark for each hole and each stroke of a clash.
+- The beats and lengths that `--notes` lists.
 - All that's drawn or printed, the practice parts included, and the exit codes.
 
 The tests generate scores with different legends, layouts and page widths, and up to four parts beside
