@@ -42,3 +42,48 @@ README.md or NOTES.md allows each of these, but they could hurt a composer. The 
 6. **A note played alone between two strokes ends the row** (question 1 in NOTES.md). So
    `3 1 3 1 3 1 3` against `5 . 5 . 5 . 5` still gets four rows for the same wrong pair, and interlocking
    parts often go like that.
+
+## 2027-01-09, at 4660364: no bug found
+
+This review looked where the one above didn't.
+
+### What I tried
+- Earlier builds, on 3,000 generated loops and pieces. Holes, the melody, the practice parts, `--notes` and
+  the exit code are as they were before the ticket (7835c93). For every way into a section, each clash's
+  row and number match that build's rows. A loop's music and notes are also as they were before sections
+  came (dee256d).
+- The same scores, changed in ways whose effect is known: the pair swapped, the rows broken elsewhere, the
+  repeats written out in the order, and up to 27 more overlines on every sign. The findings always agreed.
+- 60,000 damaged scores, with lines lost, doubled, swapped, shifted or commented out, and with stray
+  characters. None panicked, and every refusal was one line, with nothing else printed. I didn't check the
+  answers for the 9,320 that were accepted.
+- About 14,800 characters as the overline, and those that passed as a gong mark too. Each was refused or
+  drawn rightly.
+- Odd options, widths and ways to write a cycle, and parts named `melody`, `check` and `beat`.
+- A score through a link, a slow pipe and a file name that isn't UTF-8, with its own output appended, in
+  UTF-16, quoted as in mail, and inside Markdown. Each was read rightly or refused. A closed or full
+  output gave exit code 3, and a reader that stopped early 141.
+
+### For the owner to decide
+These go on from the six above. The worst is first.
+
+7. **A row that's commented out leaves its dots to its neighbour, with no warning.** NOTES.md allows it,
+   since a comment counts as a blank line. Here the old row's low dot raises the new row's 6. With
+   `together = 3+6` the check reports a `3+6^` that wasn't meant. With `together = 3+6^` it misses the
+   3+6 that was, and the exit code is 0. A remark between a row and its low dots does the same. Should a
+   dot that touches a comment's line be refused?
+   ```
+   polos:    3 1
+   #sangsih: 5 .
+             .
+   sangsih:  6 .
+   ```
+8. **A name that's mistyped in one section makes a new part, with no warning.** With `jublag:` in section
+   a and `Jublag:` in section b, `--practice jublag` says `tacet` for b, so the player doesn't get that
+   music. A zero-width space in the name does the same, and can't be seen. NOTES.md says that names have to
+   match. In a score with no sections the slip is refused, since the part comes out short. Should names
+   that differ only in case, or in what can't be seen, be refused?
+9. **The warning about a dot above an overline holds only for typed overlines.** README.md says that such
+   a dot "never raises the note under it", and NOTES.md says much the same. But a dot that's typed above
+   `1̅`, whose overline is a combining mark, does raise it. That's surely what the composer means, so I
+   count it as a slip in the wording. Should both files say "a typed overline"?
