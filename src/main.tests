@@ -167,8 +167,8 @@ test "a reader that goes away ends the tool with 141" with scenarios {
   })
 }
 
-// The scores in the tests below begin with these nine lines.
-const piece_legend = """
+// The scores in the tests below begin with these eight lines.
+const common_legend = """
   notes = 1 2 3 5 6
   gongs = G P
   rest = .
@@ -177,8 +177,9 @@ const piece_legend = """
   low = .
   overline = _
   pair = polos sangsih
-  together = 3+6
   """
+
+const piece_legend: Text = "{common_legend}\ntogether = 3+6"
 
 fn run_piece(options: Str, music: Str) -> CommandResult {
   scenarios.write_file("piece.txt", "{piece_legend}\n{music}\n")
@@ -666,5 +667,28 @@ test "the melody marks every stroke of a clash that's one row in the check" with
     """
   with_tool(() => {
     expect run_piece("--melody --check", music) == CommandResult { exit_code: 1, stdout }
+  })
+}
+
+fn run_score(options: Str, music: Str, legend: Str = common_legend) -> CommandResult {
+  scenarios.write_file("score.txt", "{legend}\n{music}\n")
+  run_command("score.txt {options}")
+}
+
+test "a commented-out row doesn't leave its dots to a neighbour" with scenarios {
+  music = """
+    together = 3+6^
+    cycle = 2
+    polos:    3 1
+    {each("#sangsih: 5 .", "# softly")}
+              .
+    sangsih:  6 .
+    """
+  with_tool(() => {
+    expect run_score("--check", music) == refused(
+      "score.txt:13:11: this dot touches a comment's line, which may have parted it from its row. "
+        + "If so, move the comment, or comment out the dot too. "
+        + "If not, put a blank line between the dot and the comment"
+    )
   })
 }
