@@ -25,7 +25,7 @@
 - A hold after a rest is more rest. A score with no sections loops, so there a hold at the start of a part carries on from the end of the cycle. A part with nothing but holds is refused.
 - A hole is one row of the check, and so is a clash that comes several times with nothing in between. One that runs over the end of the cycle is listed at both ends, and counted twice.
 - A clash comes once where it begins, even if that's only a hold, and once more whenever either player or both strike it again. The melody has a `!` for each time. The row's number has commas from 1,000 on, as the heading's numbers do.
-- A line with only a comment counts as a blank line, so it parts a dot or an overline from its row.
+- A line with only a comment parts a dot or an overline from its row, as a blank line does. A dot that touches one is refused, if its sign is both `high` and `low`.
 - Only a note takes octave dots, on one side only, and the dots in a stack have to be the same sign.
 - An overline with no sign under it is refused, and so are a gong mark in the pair's parts, a tab in the music, and a control character outside a comment.
 - Lines end with LF or CR LF. Any other line break, such as a lone CR, is refused if more follows it on the line, even in a comment.

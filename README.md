@@ -106,6 +106,11 @@ line, but one on a bar line alone is refused, and so is a combining one.
 dots make two octaves. A dot that touches no note, or one above and one below, is refused. A blank
 line between two rows keeps their dots apart.
 
+If one sign is both `high` and `low`, only its place says whose dot it is. So it's refused:
+- Right above or below a line with only a comment, which may have parted it from its row. A blank line
+  between the two settles it. When you comment out a row, comment out its dots too. A comment at the end
+  of a row, or of a line of dots, is fine.
+
 **Take care: a dot that's typed above an overline never raises the note under it.** If the row above
 has a note right over that dot, the dot lowers that note, with no warning. Otherwise it's refused.
 `--notes` shows where each dot went.

@@ -320,3 +320,42 @@ fn attach(edit signs: Signs, stack: Stack, legend: Legend) {
 }
 
 fn has_note(signs: Signs, place: Place) -> Bool { signs.get(place)?.meaning == :note }
+
+spec fn is_two_way(line: Int, column: Int, page: [Line], legend: Legend) -> Bool {
+  dot_at(line, column, page, legend) is some(char)
+    and legend.high.has(char)
+    and legend.low.has(char)
+}
+
+spec fn is_comment(line: Int, page: [Line]) -> Bool {
+  1 <= line <= page.size and page[line - 1] is :comment
+}
+
+pub spec fn are_clear_of_comments(page: [Line], legend: Legend) -> Bool {
+  every line: Int, column: Int {
+    if is_two_way(line, column, page, legend) {
+      not is_comment(line - 1, page) and not is_comment(line + 1, page)
+    }
+  }
+}
+
+// A comment may be the dot's own row, or stand between the two. The dot would then go to the row on
+// its other side.
+pub fn check_beside_comments(page: [Line], legend: Legend) {
+  proved require lines.is_laid_out(page)
+  claim succeeds == are_clear_of_comments(page, legend)
+
+  for index, line in page {
+    :stacked(glyphs) = line else continue
+    if page.get(index - 1) != :comment and page.get(index + 1) != :comment { continue }
+    if glyphs.first_where(glyph => legend.is_high_and_low(glyph.char)) is some(dot) {
+      prove is_two_way(index + 1, dot.place.column, page, legend)
+      fail mistake.at(
+        dot.place,
+        "this dot touches a comment's line, which may have parted it from its row. "
+          + "If so, move the comment, or comment out the dot too. "
+          + "If not, put a blank line between the dot and the comment",
+      )
+    }
+  }
+}

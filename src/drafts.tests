@@ -69,6 +69,12 @@ fn Style.spelling(self, pick: fn(List<Text>) -> Text?) -> Spelling {
 // Returns the legend's first sign for each meaning, which is what music has to be printed with.
 pub fn Draft.printed_signs(self) -> Spelling { @style.spelling(signs => signs.first()) }
 
+// Says whether this line is one of stacked marks, with a dot that's both high and low.
+pub fn Draft.has_shared_dot(self, line: Str) -> Bool {
+  line.starts_with(" ")
+    and highs[@style.high].words().any(dot => lows[@style.low].contains(dot) and line.contains(dot))
+}
+
 fn Draft.typed_signs(self) -> Spelling {
   signs = if @style.types_last_sign { @style.spelling(all => all.last()) } else { @printed_signs() }
   if @style.is_stacked {

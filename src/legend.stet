@@ -28,6 +28,9 @@ pub fn Legend.is_stacked(self, sign: Char) -> Bool {
   @high.has(sign) or @low.has(sign) or @overline.has(sign)
 }
 
+// Only its place on the page says whether such a dot raises a note or lowers one.
+pub fn Legend.is_high_and_low(self, sign: Char) -> Bool { @high.has(sign) and @low.has(sign) }
+
 // One line of the legend.
 pub data Entry { place: Place, key: Text, value: Text }
 

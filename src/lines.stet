@@ -8,7 +8,12 @@ pub data Glyph { place: Place, char: Char, marks: List<Char> = [] }
 
 // Only a line that begins with a part's name takes up time. That's what keeps an octave dot, which
 // stands on a line with no name, from ever being a rest.
-pub type Line = blank | entry(Entry) | row(name: Text, glyphs: List<Glyph>) | stacked(List<Glyph>)
+pub type Line =
+  | blank
+  | comment
+  | entry(Entry)
+  | row(name: Text, glyphs: List<Glyph>)
+  | stacked(List<Glyph>)
 
 // Each glyph knows its own line, and no two share a column. So a place stands for just one of them.
 pub spec fn is_laid_out(page: [Line]) -> Bool {
@@ -22,7 +27,7 @@ pub spec fn is_row(number: Int, page: [Line]) -> Bool {
 spec fn is_on_line(line: Line, number: Int) -> Bool {
   match line {
     :row(_, found) | :stacked(found) => run_along(found, number)
-    :blank | :entry(_) => true
+    :blank | :comment | :entry(_) => true
   }
 }
 
@@ -61,7 +66,10 @@ fn read_line(whole: Str, number: Int) -> Line {
 
   start = Place { line: number, column: 1 }
   line = trim_end(without_comment(whole))
-  if line.is_empty() { return :blank }
+  if line.is_empty() {
+    return if whole.has('#') { :comment } else { :blank }
+  }
+
   if first_place(line, number, c => c != '\t' and c.is_unsafe_to_print()) is some(place) {
     fail mistake.at(place, "this line has a control character")
   }

@@ -3,6 +3,7 @@ fn described(text: Str) -> Text {
   lines
     .map(line => match line {
       :blank => "blank"
+      :comment => "comment"
       :entry(entry) => "{entry.key} is {entry.value}"
       :row(name, glyphs) => "{name} has {listed(glyphs)}"
       :stacked(glyphs) => "stacked {listed(glyphs)}"
@@ -17,7 +18,7 @@ fn listed(glyphs: [Glyph]) -> Text {
 test described {
   "cycle = 8  # beats"       => "cycle is 8"
   "title = Study #2: Rain"   => "title is Study #2: Rain"
-  "  \n# title = none\n"     => "blank; blank"
+  "  \n# title = none\n"     => "blank; comment"
   "\u{feff}a: 1 .\r\n   .\t" => "a has 1@4 .@6; stacked .@4"
   "a:12 # 3"                 => "a has 1@3 2@4"
   "a: 1\u{307}\u{305} 2"     => "a has 1**@4 2@6"
@@ -31,7 +32,7 @@ test described {
   ". : ."                    => "stacked .@1 :@3 .@5"
   "  =="                     => "stacked =@3 =@4"
   "# one\rtwo"               => "1:6: this line break isn't LF or CR LF"
-  "\u{c}\n# \u{200f}x\r\r\n" => "blank; blank"
+  "\u{c}\n# \u{200f}x\r\r\n" => "blank; comment"
   "title = \u{1b}[2J"        => "1:9: this line has a control character"
 }
 

@@ -66,7 +66,9 @@ pub fn gather(edit signs: Signs, page: [Line], legend: Legend) {
         attach_all(edit signs, waiting, row_line: index + 1)
         waiting.clear()
       }
-      :blank | :entry(_) => if waiting.first() is some(stroke) { fail covers_nothing(stroke) }
+      :blank | :comment | :entry(_) => if waiting.first() is some(stroke) {
+        fail covers_nothing(stroke)
+      }
     }
   }
 

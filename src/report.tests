@@ -131,11 +131,18 @@ test "whatever ends a line, with a comment or without, the music is never misrea
   comment = each("", " # hold = . a: 1")
   line_break = each(line_breaks)
   text = "{typed[..at + 1].join("\n")}{comment}{line_break}{typed[at + 1..].join("\n")}"
-  piece = score.read(text) catch _ {
-    expect not line_break.ends_with("\n")
+  is_by_dot = typed[at] == ""
+    and comment != ""
+    and (draft.has_shared_dot(typed[at - 1]) or draft.has_shared_dot(typed[at + 1]))
+  piece = score.read(text) catch e {
+    if line_break.ends_with("\n") {
+      expect is_by_dot and e.message.starts_with("this dot touches a comment's line")
+    }
+
     return
   }
 
+  expect not is_by_dot
   expect only_section(piece).parts().map(described) == draft.voices().map(expected_part)
   expect piece.legend == score.read(draft.text()).legend
 }

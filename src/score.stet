@@ -171,6 +171,7 @@ fn gather(page: [Line], key: Legend) -> Signs {
   }
 
   claim if succeeds { dots.each_has_one_note(page, result, key) }
+  claim if succeeds { dots.are_clear_of_comments(page, key) }
 
   // Nothing between the rows is passed over, such as a dot that the legend doesn't have.
   claim if succeeds {
@@ -182,6 +183,7 @@ fn gather(page: [Line], key: Legend) -> Signs {
   check_stacked_lines(page, key)
   overlines.gather(edit gathered, page, key)
   dots.gather(edit gathered, page, key)
+  dots.check_beside_comments(page, key)
   gathered
 }
 

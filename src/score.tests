@@ -69,6 +69,21 @@ test "a part's name may have the legend's dots in it, if it has another letter t
     == ["polos", "oa"]
 }
 
+test "a dot that's both high and low is refused on either side of a comment's line" {
+  comment = each("#", " \t# softly", "#c: 1", "# title = x")
+  doubt = "this dot touches a comment's line"
+  expect refusal([comment, "   .", "a: 1", "b: ."]).starts_with("2:4: {doubt}")
+  expect refusal(["b: .", "a: 1", "   .", "   .", comment]).starts_with("4:4: {doubt}")
+  expect refusal([comment, "   ' .", "a: 1 2", "b: ."]).starts_with("2:6: {doubt}")
+}
+
+test "a dot may be near a comment, if it can't be taken for another row's" {
+  expect timed_notes("1", ["#", "", "   .", "a: 1", "b: 2", "   .", " ", "#"]) == "a: 1^@1; b: 2v@1"
+  expect timed_notes("1", ["#", "   '", "a: 1", "b: 2", "   ,", "#"]) == "a: 1^@1; b: 2v@1"
+  expect timed_notes("1", ["   .#", "a: 1 # x", "b: 2#", "   . # y"]) == "a: 1^@1; b: 2v@1"
+  expect timed_notes("1/2", ["#", "   _", "   .", "a: 1", "#", "b: .\u{305}"]) == "a: 1^@1; b: "
+}
+
 const line_pieces: List<Text> = ["o", "T", ".", "'", ":", "=", " ", "\u{307}"]
 
 test "no line of dots, overlines and stray punctuation adds a part or a sign" {
