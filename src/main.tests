@@ -692,3 +692,21 @@ test "a commented-out row doesn't leave its dots to a neighbour" with scenarios 
     )
   })
 }
+
+test "a dot above an overline doesn't lower the other player's note" with scenarios {
+  music = """
+    together = 3+6
+    cycle = 1
+             ___
+    polos:   1 3
+               .
+             ___
+    sangsih: . 6
+    """
+  with_tool(() => {
+    expect run_score("--check", music) == refused(
+      "score.txt:13:12: this dot would lower the note above it, but may be meant for the one under "
+        + "the overline. Put a blank line under a low dot, or move a high dot under the overlines"
+    )
+  })
+}
