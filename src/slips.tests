@@ -90,3 +90,15 @@ test "a row that's commented out changes no other row's notes" {
     if read_rows(music) is some(rows) { expect rows == [kept, kept] }
   }
 }
+
+test "high dots change no other row's notes, on whichever side of the overlines they're typed" {
+  (dots, a) = (each(Dots.all), each(all_rows()))
+  for b in all_rows() {
+    (upper, high) = (typed_out("a", a, dots), high_dots(b, dots))
+    for at in 0..=high.size {
+      lower = high[..at] + overlines(b) + high[at..] + [row_line("b", b)] + low_dots(b, dots)
+      if read_rows(upper + lower) is some(rows) { expect rows == [a, b] }
+      if at == 0 { expect read_rows(upper + [""] + lower) == [a, b] }
+    }
+  }
+}
