@@ -5,7 +5,7 @@
 2. What if a join changes how many times a clash comes in a row? For now each way of entering gets one whole row, as it does for a hole, such as `after a … (3 times)` and `at the start … (2 times)`. Both count the strokes that they share. The other choice is an `always` row for those strokes, and another row for what the join adds.
 
 ## Rules that must always hold
-1. An octave dot belongs to exactly one note, and is never read as a rest.
+1. An octave dot belongs to exactly one note, and is never read as a rest. One that the rules put in doubt is refused.
 2. Durations are exact: each overline halves one, and nothing is rounded.
 3. Every part fills the gong cycle exactly, or the score is refused. In a section, that is the section's cycle.
 4. Only my own list decides which notes may sound together.
@@ -18,7 +18,7 @@
 - Time comes from the signs alone. Rows of different parts don't have to line up.
 - The first sign of a part is at beat 1, and a sign lasts from where it's struck. A gong that closes the cycle is written on its last beat.
 - A dot that could lower the note above it or raise the note below it is refused. A blank line between the rows settles it.
-- A dot can't reach across an overline. One that's typed above an overline is a low dot of the note right above it, with no warning, and is refused if there's no such note.
+- A dot can't reach across a typed overline. One that's above it is a low dot of the note right above, and is refused if there's no such note, or if README.md's rule puts it in doubt. For that rule, a gong mark, a rest and a hold aren't notes, and an overline on the dot's own line isn't below it.
 - A held note counts as sounding. It fills a hole, and a partner's note against it has to be on the composer's list.
 - An entry on the composer's list covers those two notes in exactly those octaves, whichever player has which. Unisons and octaves have to be listed too.
 - Only the pair is checked. The slower part neither fills a hole nor makes a clash.

@@ -102,21 +102,23 @@ note, gong mark, rest or hold lasts a beat, and each overline in its column halv
 gongs included, has to add up to the cycle. `#` begins a comment. A typed overline may run across a bar
 line, but one on a bar line alone is refused, and so is a combining one.
 
-**An octave dot** stands right above its note, under any overlines, or right below it. Two stacked
-dots make two octaves. A dot that touches no note, or one above and one below, is refused. A blank
-line between two rows keeps their dots apart.
+**An octave dot** stands right above its note, under any typed overlines, or right below it. Two
+stacked dots make two octaves. A dot that touches no note, or one above and one below, is refused. A
+blank line between two rows keeps their dots apart.
 
 If one sign is both `high` and `low`, only its place says whose dot it is. So it's refused:
 - Right above or below a line with only a comment, which may have parted it from its row. A blank line
   between the two settles it. When you comment out a row, comment out its dots too. A comment at the end
   of a row, or of a line of dots, is fine.
+- As a low dot, if the next row has a note in its column, with only lines of dots and overlines between
+  the rows, and a typed overline anywhere on those below the dot. A blank line under the low dots settles
+  it, and printed music has one there.
 
-**Take care: a dot that's typed above an overline never raises the note under it.** If the row above
-has a note right over that dot, the dot lowers that note, with no warning. Otherwise it's refused.
-`--notes` shows where each dot went.
+A dot above a typed overline never raises the note under it. If it isn't refused, it lowers the note
+right above it, as in the study. `--notes` shows where each dot went.
 
 Unicode's combining dots (U+0307, U+0323) and overlines (U+0305, U+0304, U+033F) work too, and need
-no line in the legend.
+no line in the legend. A dot that's typed right above a note with a combining overline raises it.
 
 ## A clash that keeps coming
 
@@ -222,7 +224,7 @@ that's accepted, it's proved that:
   mark on it.
 - Each stack of typed dots touches exactly one note. A note is an octave higher for each high dot that's
   stacked right above it or combined with it, and likewise lower for each low dot. A dot above its
-  overline doesn't count.
+  typed overline doesn't count.
 - A sign lasts exactly a beat, halved once for each overline that's typed above it in its column or
   combined with it. A bar line takes no time, and has no combining mark.
 - Each section runs from its `section` line to the next, no row is outside the sections, and the order

@@ -359,3 +359,76 @@ pub fn check_beside_comments(page: [Line], legend: Legend) {
     }
   }
 }
+
+// Only stacked lines come between this line and the row, and one of them has an overline.
+spec fn is_overlined_to(line: Int, row: Int, page: [Line], legend: Legend) -> Bool {
+  1 <= line < row
+    and lines.is_row(row, page)
+    and (every between in line..row - 1 { page[between] is :stacked(_) })
+    and any between in line..row - 1 {
+      page[between] is :stacked(glyphs) and any glyph in glyphs { legend.overline.has(glyph.char) }
+    }
+}
+
+spec fn is_over_overline(dot: Place, page: [Line], signs: Signs, legend: Legend) -> Bool {
+  is_two_way(dot.line, dot.column, page, legend)
+    and has_note(signs, Place { ..dot, line: dot.line - 1 })
+    and any row in 1..=page.size {
+      is_overlined_to(dot.line, row, page, legend) and has_note(signs, Place { ..dot, line: row })
+    }
+}
+
+pub spec fn are_clear_of_overlines(page: [Line], signs: Signs, legend: Legend) -> Bool {
+  every dot: Place { not is_over_overline(dot, page, signs, legend) }
+}
+
+// A high dot that's typed above its overline by mistake would go to the note above it.
+pub fn check_above_overlines(page: [Line], signs: Signs, legend: Legend) {
+  proved require lines.is_laid_out(page)
+  proved require every place, _ in signs { lines.is_row(place.line, page) }
+  claim succeeds == are_clear_of_overlines(page, signs, legend)
+
+  for index, line in page {
+    invariant every dot: Place {
+      if dot.line <= index { not is_over_overline(dot, page, signs, legend) }
+    }
+
+    :stacked(glyphs) = line else continue
+    if page.get(index - 1) is not some(:row(_, _)) { continue }
+    next_row = overlined_row_below(index + 1, page, legend) else continue
+    for dot in glyphs {
+      if legend.is_high_and_low(dot.char)
+          and has_note(signs, Place { ..dot.place, line: index })
+          and has_note(signs, Place { ..dot.place, line: next_row }) {
+        prove is_over_overline(dot.place, page, signs, legend)
+        fail mistake.at(
+          dot.place,
+          "this dot would lower the note above it, but may be meant for the one under the overline. "
+            + "Put a blank line under a low dot, or move a high dot under the overlines",
+        )
+      }
+    }
+  }
+}
+
+// Returns the next row's line, if only stacked lines lead down to it, and one has an overline.
+fn overlined_row_below(line: Size, page: [Line], legend: Legend) -> Int? {
+  proved require 1 <= line <= page.size
+  claim every row: Int { (result == row) == is_overlined_to(line, row, page, legend) }
+
+  var has_overline = false
+  for index in line..page.size {
+    invariant every between in line..index { page[between] is :stacked(_) }
+    invariant has_overline == any between in line..index {
+      page[between] is :stacked(glyphs) and any glyph in glyphs { legend.overline.has(glyph.char) }
+    }
+
+    :stacked(glyphs) = page[index] else {
+      return if has_overline and page[index] is :row(_, _) { index + 1 } else { none }
+    }
+
+    if glyphs.any(glyph => legend.overline.has(glyph.char)) { has_overline = true }
+  }
+
+  none
+}

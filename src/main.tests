@@ -710,3 +710,90 @@ test "a dot above an overline doesn't lower the other player's note" with scenar
     )
   })
 }
+
+test "dots that are in no doubt are read, and are printed so that they stay so" with scenarios {
+  music = """
+    cycle = 2
+             ___
+    polos:   6 .  # softly
+             .    # low
+             ___
+    sangsih: . 1
+
+             ___
+    polos:   1 3
+               .
+
+             ___
+    sangsih: . 6
+
+    # the slow part
+
+             ___
+             .
+    jublag:  1 - 2
+    together = 3v+6
+    """
+  stdout = """
+    Practice part for polos
+
+    beat    1     2
+            ___   ___
+    polos:  6 .   1 3
+            .       .
+
+            ___
+            .
+    jublag: 1 -   2
+
+    Timed notes
+
+    part     note  beat   length  written at
+    polos    6v    1      1/2     11:10
+    polos    1     2      1/2     17:10
+    polos    3v    2+1/2  1/2     17:12
+    sangsih  1     1+1/2  1/2     14:12
+    sangsih  6     2+1/2  1/2     21:12
+    jublag   1^    1      1       27:10
+    jublag   2     2      1       27:14
+
+    Check of polos and sangsih: 0 holes, 0 clashes
+
+    """
+  with_tool(() => {
+    expect run_score("--practice polos --notes --check", music) == CommandResult { stdout }
+  })
+}
+
+test "a dot that's only high or only low is never in doubt" with scenarios {
+  music = """
+    cycle = 1
+             ___
+    polos:   1 3
+               .
+             ___
+    sangsih: . 6
+    # the slow part
+             '
+    jublag:  1
+    """
+  stdout = """
+    Timed notes
+
+    part     note  beat   length  written at
+    polos    1     1      1/2     11:10
+    polos    3v    1+1/2  1/2     11:12
+    sangsih  6     1+1/2  1/2     14:12
+    jublag   1^    1      1       17:10
+
+    Check of polos and sangsih: 0 holes, 1 clash
+
+    beat   length  polos at  sangsih at  what happens
+    1+1/2  1/2     11:12     14:12       clash: 3v+6 isn't on your list
+
+    """
+  with_tool(() => {
+    expect run_score("--notes --check", music, common_legend.replace("high = .", "high = '"))
+      == CommandResult { exit_code: 1, stdout }
+  })
+}

@@ -110,6 +110,24 @@ test "typed music is read as it was meant, and its practice parts read back the 
   expect only_section(again).parts().map(described).first_items(expected.size) == expected
 }
 
+test "printed music has no blank line above an overline that it could do without" (
+  draft: Draft,
+  width: PageWidth,
+) {
+  piece = score.read(draft.text())
+  section = only_section(piece)
+  rows = section.parts().map(each => as_written(each, piece.legend))
+  drawing = staff.draw(rows, section.cycle, piece.legend, width).lines()
+  music = drawing.map(line => if line.starts_with("beat") { "" } else { line })
+  overline = draft.printed_signs().overline else return
+  for at in 1..drawing.size {
+    if drawing[at - 1] != "" or not drawing[at].trim().starts_with(overline) { continue }
+    text = "{(music[..at - 1] + music[at..]).join("\n")}\n{draft.legend()}"
+    refusal = score.read(text).legend.first_player catch e { e.message }
+    expect refusal.starts_with("this dot would lower the note above it")
+  }
+}
+
 // All that Unicode counts as the end of a line.
 const line_breaks: List<Text> = [
   "\n",

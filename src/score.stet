@@ -172,6 +172,7 @@ fn gather(page: [Line], key: Legend) -> Signs {
 
   claim if succeeds { dots.each_has_one_note(page, result, key) }
   claim if succeeds { dots.are_clear_of_comments(page, key) }
+  claim if succeeds { dots.are_clear_of_overlines(page, result, key) }
 
   // Nothing between the rows is passed over, such as a dot that the legend doesn't have.
   claim if succeeds {
@@ -184,6 +185,7 @@ fn gather(page: [Line], key: Legend) -> Signs {
   overlines.gather(edit gathered, page, key)
   dots.gather(edit gathered, page, key)
   dots.check_beside_comments(page, key)
+  dots.check_above_overlines(page, gathered, key)
   gathered
 }
 

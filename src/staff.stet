@@ -60,7 +60,7 @@ fn draw_system(rows: [Row], system: System, margin: Size, legend: Legend) -> Tex
     ruler.push(Ink { offset: column(system, time), text: beats.position(time) })
   }
 
-  var text = line(ruler_label, ruler, margin), follows_row = false, follows_dots = false
+  var text = line(ruler_label, ruler, margin), follows_row = false, dots_above = List<Ink>()
   for row in rows {
     from = row.symbols.partition_point(each => each.start < system.start)
     to = row.symbols.partition_point(each => each.start < system.end)
@@ -72,9 +72,13 @@ fn draw_system(rows: [Row], system: System, margin: Size, legend: Legend) -> Tex
     low = dot_lines(symbols, system, legend.low.first(), direction: -1)
 
     // A dot that stood between two rows with nothing to fence it off could be either's.
-    if follows_row and strokes.is_empty() and (follows_dots or not high.is_empty()) {
-      text.add("\n")
+    is_in_doubt = if strokes.is_empty() {
+      not dots_above.is_empty() or not high.is_empty()
+    } else {
+      could_raise(dots_above, symbols, system, legend)
     }
+
+    if follows_row and is_in_doubt { text.add("\n") }
 
     for inks in strokes + high.reversed() { text.add(line("", inks, margin)) }
     heads =
@@ -82,10 +86,19 @@ fn draw_system(rows: [Row], system: System, margin: Size, legend: Legend) -> Tex
     text.add(line(row.label, heads, margin))
     for inks in low { text.add(line("", inks, margin)) }
     follows_row = true
-    follows_dots = not low.is_empty()
+    dots_above = low.first() else []
   }
 
   text
+}
+
+// Says whether one of these low dots could pass for a high dot of the note in its column below.
+fn could_raise(dots: [Ink], below: [Symbol], system: System, legend: Legend) -> Bool {
+  dot = legend.low.first() else return false
+  offsets = Set.of(dots.map(ink => ink.offset))
+  legend.is_high_and_low(dot) and below.any(each => {
+    legend.in_row.get(each.pitch.sign) == :note and offsets.has(column(system, each.start))
+  })
 }
 
 fn column(system: System, time: Ticks) -> Size {

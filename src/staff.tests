@@ -37,6 +37,20 @@ test "a blank line keeps a dot away from the row that it doesn't belong to" {
     == ["beat 1   2", "a:   1", "", "     .", "a:   1", "a:   1", "     .", "", "a:   1"]
 }
 
+fn is_parted(lower: [Symbol], legend: Legend = usual_legend()) -> Bool {
+  rows = [Row { label: "a:", symbols: [note(0, '6', -1)] }, Row { label: "b:", symbols: lower }]
+  drawn(rows, legend).has("")
+}
+
+test "a blank line parts a low dot from an overline only if the dot could raise a note" {
+  halved = note(0, '1', overlines: 1)
+  expect is_parted([halved])
+  expect is_parted([note(0, '1'), note(beat, '.', overlines: 1)])
+  expect is_parted([halved], Legend { ..usual_legend(), high: "'.".char_list() })
+  expect not is_parted([halved], Legend { ..usual_legend(), low: ",.".char_list() })
+  expect not is_parted([note(0, each('.', '-', 'G'), overlines: 1), note(beat / 2, '1')])
+}
+
 test "high and low dots are each drawn with their own first sign" {
   legend = Legend { ..usual_legend(), high: "'.".char_list(), low: ",.".char_list() }
   rows = [Row { label: "a:", symbols: [note(0, '1', 1), note(beat, '6', -1)] }]
