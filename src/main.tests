@@ -797,3 +797,21 @@ test "a dot that's only high or only low is never in doubt" with scenarios {
       == CommandResult { exit_code: 1, stdout }
   })
 }
+
+test "a together line in one section doesn't serve them all" with scenarios {
+  music = """
+    cycle = 2
+    section = a
+    together = 3+5
+    polos:   1 3
+    sangsih: . 5
+    section = b
+    polos:   3 1
+    sangsih: 5 .
+    """
+  with_tool(() => {
+    expect run_score("--check", music) == refused(
+      `score.txt:11:1: a "together" line serves every section, so move it above the first "section" line`
+    )
+  })
+}
