@@ -1,7 +1,11 @@
 // Makes the slips that a composer might, in generated scores. A score with a slip in it may be
 // refused, but is never read as other music.
 import arrays
+import ./pieces { Piece }
 import ./samples
+import ./interlock
+import ./joins
+import ./score
 
 // These may be one sign, or two that can't be taken for each other.
 table Dots    | high: Str | low: Str {
@@ -99,6 +103,33 @@ test "high dots change no other row's notes, on whichever side of the overlines 
       lower = high[..at] + overlines(b) + high[at..] + [row_line("b", b)] + low_dots(b, dots)
       if read_rows(upper + lower) is some(rows) { expect rows == [a, b] }
       if at == 0 { expect read_rows(upper + [""] + lower) == [a, b] }
+    }
+  }
+}
+
+// Returns each section's troubles, as they're heard.
+fn troubles(typed: [Text]) -> List<List<interlock.Trouble>> {
+  joins.check(score.read(typed.join("\n"))).map(rows => rows.map(row => row.finding.trouble))
+}
+
+// The first allows every pair of notes that a generated piece's own list leaves out.
+const legend_lines: List<Text> = ["together = 1+1 5+5 1v+1v 1v+1 1v+5", "title = x", "gongs = G"]
+
+test "a line that's added to one section changes no other section's check" (piece: Piece) {
+  typed = piece.lines()
+  before = troubles(typed)
+  added = each(legend_lines)
+  for at in 0..=typed.size {
+    headings = typed[..at].count(line => line.starts_with("section"))
+    after = troubles(typed[..at] + [added] + typed[at..]) catch e {
+      expect headings > 0 and added.starts_with("together")
+      expect e.place?.line == typed[..at].join("\n").count("\n") + 2
+      continue
+    }
+
+    if headings == 0 { continue }
+    expect every section in 0..before.size {
+      section == headings - 1 or after[section] == before[section]
     }
   }
 }
