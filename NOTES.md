@@ -32,7 +32,7 @@
 - A bar line can't have an overline of its own, whether that's typed above it or is a combining mark. A typed overline that also covers a sign may run across one. A combining overline can't run across a space or a bar line.
 - The same sign may serve in a row and above or below it, but can't have two meanings in a row, or be both a dot and an overline. `:`, `=` and `#` can't be signs.
 - A part's name needs a digit, or a letter that the legend doesn't use as a dot or an overline. Names have to match character for character, in case and in how an accent is typed.
-- Legend lines may stand anywhere, and only `together` and `section` may be repeated. A `#` in the title is part of the title.
+- Legend lines may stand anywhere, but for `together` below a `section` line. Only `together` and `section` may be repeated. A `#` in the title is part of the title.
 - A sign may have up to 30 overlines, and a cycle up to 2^32 beats, so that every time can be counted exactly. More is refused.
 - Reading stops at the first mistake, and nothing else is printed.
 - Music is printed with the legend's first sign for each meaning, or with combining marks where it has none. If it has no hold, the melody uses `-`, or `=` if that's taken. If it has no rest, and a piece begins in silence, the melody uses the first of `.`, `0` and `=` that isn't taken.

@@ -193,9 +193,10 @@ pengecet  2     1/2     20:14     22:14       always          hole: neither play
 ```
 
 **A section** has the rows from its `section` line to the next. Its name is one word without `*`, and
-may be followed by a cycle of its own. The rest of the legend serves all sections. Both of the pair
-must be in every section. Any other part may be left out, and is silent there. A part that's there has
-to fill the section's cycle, with more than holds.
+may be followed by a cycle of its own. The rest of the legend serves all sections, and may stand
+anywhere, but a `together` line below the first `section` line is refused. Both of the pair must be in
+every section. Any other part may be left out, and is silent there. A part that's there has to fill the
+section's cycle, with more than holds.
 
 **The order** has to name every section, and a count is 1 to 999. Without an order, each section is
 played once, as written. A hold that begins a section carries on what that part was sounding just

@@ -29,9 +29,9 @@ test "a piece begins in silence, and a repeat carries a note round" {
 }
 
 test "a join that's never played isn't checked" {
-  clashing = "section = y\na: 1 2\nb: . 5\ntogether = 1+1"
-  expect listed([held, clashing, "order = x y"]) == ["hole from 1 to 2 always"]
-  expect listed([held, clashing, "order = y x"]) == ["2+5 from 1 to 2 always"]
+  clashing = "section = y\na: 1 2\nb: . 5"
+  expect listed(["together = 1+1", held, clashing, "order = x y"]) == ["hole from 1 to 2 always"]
+  expect listed(["together = 1+1", held, clashing, "order = y x"]) == ["2+5 from 1 to 2 always"]
 }
 
 test "entrances are listed as their sections are written, and not as they're played" {

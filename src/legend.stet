@@ -83,7 +83,7 @@ pub fn read(entries: [Entry]) -> Legend {
 }
 
 // Apart from `section`, only `together` may be given again, so that a long list can take several
-// lines.
+// lines. Under a `section` line, it would look like that section's own list.
 fn check_keys(entries: [Entry]) {
   var seen = Set<Key>()
   for entry in entries {
@@ -94,6 +94,13 @@ fn check_keys(entries: [Entry]) {
 
     if seen.has(key) and key is not :together | :section {
       fail mistake.at(entry.place, "the legend gives \"{key.name}\" twice")
+    }
+
+    if key == :together and seen.has(:section) {
+      fail mistake.at(
+        entry.place,
+        `a "together" line serves every section, so move it above the first "section" line`,
+      )
     }
 
     seen.add(key)

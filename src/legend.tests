@@ -54,6 +54,12 @@ expect refusal("{needed}rest=..") == `4:1: ".." isn't one sign. Put spaces betwe
 expect refusal("{needed}rest={each(":", "\u{307}", "・")}").ends_with("can't be used as a sign")
 expect refusal("{needed}high=0") == "4:1: a number can't be a dot or an overline"
 
+test "the list has to stand above the first section, even if it's empty" {
+  expect refusal("together=1+5\n{needed}together=3+6\nsection=a\nrest=.") == "accepted"
+  expect refusal("together=1+5\nsection=a\n{needed}together={each("3+6", "")}\nsection=b")
+    .starts_with(`6:1: a "together" line serves every section`)
+}
+
 test "a chord has to be two of the legend's notes" {
   chord = each("1", "1+4", "1+5,", "1+2+3", "1+.", "+")
   expect refusal("{needed}rest=.\ntogether={chord}")

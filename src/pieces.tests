@@ -89,14 +89,15 @@ pub fn Piece.order_words(self) -> Text {
     .join(" ")
 }
 
-const legend = "cycle = 2\npair = a b\nnotes = 1 5\nrest = .\nhold = -\ntogether = 5+1"
+const legend = "cycle = 2\npair = a b\nnotes = 1 5\nrest = .\nhold = -"
 
 // The kinds of the notes that the legend lets sound together.
 pub const listed: List<(Int, Int)> = [(7, 4)]
 
-// Each part is one row, with a column for each sign from column 9.
+// Each part is one row, with a column for each sign from column 9. The list comes first, and the
+// rest of the legend last.
 pub fn Piece.lines(self) -> List<Text> {
-  var typed = List<Text>()
+  var typed: List<Text> = ["together = 5+1"]
   for section, passage in @passages() {
     cycle = if passage.size == 1 { "" } else { "{cycles[passage.size]}/8" }
     typed.push("section = {section_names[section]} {cycle}")
@@ -136,7 +137,7 @@ pub data Slot { kind: Int, place: Text }
 pub fn Piece.slots(self, name: Str) -> List<Slot> {
   var slots = List<Slot>()
   for playing in @playings() {
-    above = @passages()[..playing.section].sum(each => 1 + each.voices().size) + 1
+    above = @passages()[..playing.section].sum(each => 1 + each.voices().size) + 2
     for row, voice in @passages()[playing.section].voices() {
       if voice.name != name { continue }
       for at, each in voice.music {
