@@ -815,3 +815,25 @@ test "a together line in one section doesn't serve them all" with scenarios {
     )
   })
 }
+
+test "a mistyped name doesn't lose a player's music" with scenarios {
+  name = each("Jublag", "jub\u{200b}lag")
+  music = """
+    cycle = 2
+    section = a
+    polos:   1 .
+    sangsih: . 2
+    jublag:  1 -
+    section = b
+    polos:   3 .
+    sangsih: . 5
+    {name}:  3 -
+    """
+  with_tool(() => {
+    expect run_score("--practice jublag", music) == refused(
+      "score.txt:17:1: \"{name}\" differs from \"jublag\" on line 13 only in case, in invisible "
+        + "characters or in how an accent is typed. "
+        + "Copy one name over the other, or give each part a name of its own"
+    )
+  })
+}
