@@ -6,6 +6,8 @@ import ./samples
 import ./interlock
 import ./joins
 import ./score
+import ./mistake
+import ./report
 
 // These may be one sign, or two that can't be taken for each other.
 table Dots    | high: Str | low: Str {
@@ -132,4 +134,73 @@ test "a line that's added to one section changes no other section's check" (piec
       section == headings - 1 or after[section] == before[section]
     }
   }
+}
+
+// The ways to type each letter of one name, "gendèr".
+const letters: List<List<Text>> = [
+  ["g", "G"],
+  ["e", "E"],
+  ["n", "N"],
+  ["d", "D"],
+  ["\u{e8}", "\u{c8}", "e\u{300}", "E\u{300}", "e\u{340}", "e\u{200d}\u{300}"],
+  ["r", "R"],
+]
+
+table Unseen         | text: Str {
+  zero_width_space   | "\u{200b}"
+  non_joiner         | "\u{200c}"
+  word_joiner        | "\u{2060}"
+  byte_order_mark    | "\u{feff}"
+  soft_hyphen        | "\u{ad}"
+  grapheme_joiner    | "\u{34f}"
+  variation_selector | "\u{fe0f}"
+  hangul_filler      | "\u{3164}"
+  tag                | "\u{e0041}"
+  annotation_anchor  | "\u{fff9}"
+  braille_blank      | "\u{2800}"
+}
+
+data Spelling { choices: [u8; 6], unseen: List<(u8, Unseen)> }
+
+fn Spelling.text(self) -> Text {
+  var typed = List.filled_by(letters.size, at => letters[at][@choices[at] % letters[at].size])
+  for (spot, char) in @unseen { typed.insert(spot % (typed.size + 1), char.text) }
+  typed.join("")
+}
+
+// Each name has a section of its own, and its row is on every fourth line.
+fn piece_with(names: [Text]) -> score.Score {
+  music = List.filled_by(names.size, at => "section = s{at}\na: 1\nb: .\n{names[at]}: 5")
+  samples.score_of("1", [music.join("\n")])
+}
+
+test "however a name is typed, its player gets all the music that's written for it" (
+  one: Spelling,
+  other: Spelling,
+) {
+  (first, later) = (one.text(), other.text())
+  names = [first, each(first, later), later, each(first, later)]
+  piece = piece_with(names) catch e {
+    at = names.find_where(name => name != first) else panic("a name that's typed alike is refused")
+    expect e.place == mistake.Place { line: 4 * at + 4, column: 1 }
+    expect e.message.contains("\"{first}\"") and e.message.contains("\"{later}\"")
+    return
+  }
+
+  expect not report.practice(piece, first, 80).contains("tacet")
+}
+
+test "any other spelling is another part" (spelling: Spelling) {
+  names: List<Text> = [
+    spelling.text(),
+    "gender",
+    "gend\u{e9}r",
+    "gende`r",
+    "gend\u{e8}",
+    "gend\u{e8}r2",
+    "gend\u{e8}r\u{b2}",
+    "gen-d\u{e8}r",
+    "g\u{435}nd\u{e8}r",
+  ]
+  expect piece_with(names).part_names().keys()[2..] == names
 }
