@@ -31,7 +31,8 @@
 - Lines end with LF or CR LF. Any other line break, such as a lone CR, is refused if more follows it on the line, even in a comment.
 - A bar line can't have an overline of its own, whether that's typed above it or is a combining mark. A typed overline that also covers a sign may run across one. A combining overline can't run across a space or a bar line.
 - The same sign may serve in a row and above or below it, but can't have two meanings in a row, or be both a dot and an overline. `:`, `=` and `#` can't be signs.
-- A part's name needs a digit, or a letter that the legend doesn't use as a dot or an overline. Names have to match character for character, in case and in how an accent is typed.
+- A part's name needs a digit, or a letter that the legend doesn't use as a dot or an overline. `pair` and `--practice` have to give it character for character.
+- In comparing rows' names, case goes by Unicode's usual rules, so `ß` is `ss`, and Turkish `İ` isn't `i`. The invisible characters are Unicode's default ignorable ones, U+2800 and U+FFF9 to U+FFFB.
 - Legend lines may stand anywhere, but for `together` below a `section` line. Only `together` and `section` may be repeated. A `#` in the title is part of the title.
 - A sign may have up to 30 overlines, and a cycle up to 2^32 beats, so that every time can be counted exactly. More is refused.
 - Reading stops at the first mistake, and nothing else is printed.

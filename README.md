@@ -102,6 +102,10 @@ note, gong mark, rest or hold lasts a beat, and each overline in its column halv
 gongs included, has to add up to the cycle. `#` begins a comment. A typed overline may run across a bar
 line, but one on a bar line alone is refused, and so is a combining one.
 
+**A part's name** has to be typed the same way on all its rows. Two names that differ only in case, in
+invisible characters or in how an accent is typed are refused. Any other spelling is another part: with
+`jublag` in one section and `jublak` in the next, each is `tacet` in the other's, with no warning.
+
 **An octave dot** stands right above its note, under any typed overlines, or right below it. Two
 stacked dots make two octaves. A dot that touches no note, or one above and one below, is refused. A
 blank line between two rows keeps their dots apart.

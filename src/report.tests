@@ -97,7 +97,7 @@ test "typed music is read as it was meant, and its practice parts read back the 
   // Both practice parts have the other parts under them, so the second's copies get new names.
   var second_part = practice(piece, "b", width)
   for other in only_section(piece).others {
-    second_part = second_part.replace("\n{other.name}:", "\n{other.name.upper_ascii()}:")
+    second_part = second_part.replace("\n{other.name}:", "\nx{other.name[1..]}:")
   }
 
   // The parts are also drawn right under one another, to try the dots between them.

@@ -1,4 +1,5 @@
 // Reads a whole score, from its text to timed parts.
+import unicode
 import ./beats { Cycle, Overlines }
 import ./dots
 import ./form { Outline }
@@ -180,6 +181,7 @@ fn gather(page: [Line], key: Legend) -> Signs {
   }
 
   check_row_names(page, key)
+  check_spellings(page)
   var gathered = signs.read(page, key)
   check_stacked_lines(page, key)
   overlines.gather(edit gathered, page, key)
@@ -307,6 +309,35 @@ fn check_row_names(page: [Line], key: Legend) {
       )
     }
   }
+}
+
+// A name that's mistyped would make a new part, and its player would never get that row.
+fn check_spellings(page: [Line]) {
+  var first_lines = Map<Text, Int>(), by_key = Map<Text, Text>()
+  for index, line in page {
+    :row(name, _) = line else continue
+    if first_lines.has(name) { continue }
+    first_lines[name] = index + 1
+    earlier = by_key.get_or_insert(spelling_key(name), name)
+    if earlier != name {
+      fail mistake.at(
+        Place { line: index + 1, column: 1 },
+        "\"{name}\" differs from \"{earlier}\" on line {first_lines[earlier]} only in case, "
+          + "in invisible characters or in how an accent is typed. "
+          + "Copy one name over the other, or give each part a name of its own",
+      )
+    }
+  }
+}
+
+// Invisible characters go first, since one may stand between a letter and its accent.
+fn spelling_key(name: Str) -> Text {
+  unicode.name_key(unicode.split_where(name, is_invisible).join(""))
+}
+
+// Unicode's list leaves out the blank Braille pattern and the annotation marks, which show nothing.
+fn is_invisible(char: Char) -> Bool {
+  unicode.is_default_ignorable(char) or char is '\u{2800}' | '\u{fff9}'..='\u{fffb}'
 }
 
 fn check_stacked_lines(page: [Line], key: Legend) {

@@ -84,6 +84,13 @@ test "a dot may be near a comment, if it can't be taken for another row's" {
   expect timed_notes("1/2", ["#", "   _", "   .", "a: 1", "#", "b: .\u{305}"]) == "a: 1^@1; b: "
 }
 
+test "names that are nearly alike are refused without sections too, before a part comes out short" {
+  expect timed_notes("2", ["a: 1", "b: . .", "A: 2"])
+    .starts_with(`3:1: "A" differs from "a" on line 1`)
+  expect refusal(["a: 1", "b: .", "GONG: G", "gong: G", "Gong: G"])
+    .starts_with(`4:1: "gong" differs from "GONG" on line 3`)
+}
+
 const line_pieces: List<Text> = ["o", "T", ".", "'", ":", "=", " ", "\u{307}"]
 
 test "no line of dots, overlines and stray punctuation adds a part or a sign" {
