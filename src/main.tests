@@ -837,3 +837,23 @@ test "a mistyped name doesn't lose a player's music" with scenarios {
     )
   })
 }
+
+test "a # in a section's name doesn't cut the order short" with scenarios {
+  music = """
+    together = 3+6
+    cycle = 2
+    order = y x#1*2 y
+    section = x#1
+    polos:   1 5
+    sangsih: . .
+    section = y
+    polos:   - 1
+    sangsih: 6 .
+    """
+  with_tool(() => {
+    expect run_score("--check", music) == refused(
+      `score.txt:11:1: this line has a "#" with no space or tab right before it. `
+        + `Take the "#" out, or put a space before it to begin a comment`
+    )
+  })
+}
