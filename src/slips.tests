@@ -1,6 +1,7 @@
 // Makes the slips that a composer might, in generated scores. A score with a slip in it may be
 // refused, but is never read as other music.
 import arrays
+import unicode
 import ./pieces { Piece }
 import ./samples
 import ./interlock
@@ -8,6 +9,8 @@ import ./joins
 import ./score
 import ./mistake
 import ./report
+import ./legend
+import ./lines
 
 // These may be one sign, or two that can't be taken for each other.
 table Dots    | high: Str | low: Str {
@@ -203,4 +206,23 @@ test "any other spelling is another part" (spelling: Spelling) {
     "g\u{435}nd\u{e8}r",
   ]
   expect piece_with(names).part_names().keys()[2..] == names
+}
+
+const value_pieces: List<Text> = ["x", "*2", "#", " ", "\t", "\u{a0}", "\u{200b}", "=", ":"]
+
+test "a legend's line keeps each of its words whole, up to one that begins a comment" {
+  key = each(legend.Key.all).name
+  for first in value_pieces {
+    for rest in value_pieces.flat_map(a => value_pieces.map(b => "{a}{b}")) {
+      value = "{first}{rest}y"
+      spaced = value.replace("\t#", " #")
+      meant = if key == "title" { value[..] } else { value[..spaced.cut_text(" #").0.size] }
+      page = lines.read("{key} ={value}") catch e {
+        expect key != "title" and meant.has('#') and e.message.contains(`"#"`)
+        continue
+      }
+
+      expect lines.entries(page).map(entry => entry.value) == [unicode.trim(meant)]
+    }
+  }
 }
