@@ -33,7 +33,8 @@
 - The same sign may serve in a row and above or below it, but can't have two meanings in a row, or be both a dot and an overline. `:`, `=` and `#` can't be signs.
 - A part's name needs a digit, or a letter that the legend doesn't use as a dot or an overline. `pair` and `--practice` have to give it character for character.
 - In comparing rows' names, case goes by Unicode's usual rules, so `ß` is `ss`, and Turkish `İ` isn't `i`. The invisible characters are Unicode's default ignorable ones, U+2800 and U+FFF9 to U+FFFB.
-- Legend lines may stand anywhere, but for `together` below a `section` line. Only `together` and `section` may be repeated. A `#` in the title is part of the title.
+- Legend lines may stand anywhere, but for `together` below a `section` line. Only `together` and `section` may be repeated.
+- On a legend line, only the first `#` needs a space or a tab before it, since any other is in the comment. A no-break space won't do.
 - A sign may have up to 30 overlines, and a cycle up to 2^32 beats, so that every time can be counted exactly. More is refused.
 - Reading stops at the first mistake, and nothing else is printed.
 - Music is printed with the legend's first sign for each meaning, or with combining marks where it has none. If it has no hold, the melody uses `-`, or `=` if that's taken. If it has no rest, and a piece begins in silence, the melody uses the first of `.`, `0` and `=` that isn't taken.

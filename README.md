@@ -83,7 +83,8 @@ beat   length  polos at  sangsih at  what happens
 
 **The legend** is the `key = value` lines. It needs `notes` and `pair`, and `cycle` unless every
 section has its own. A sign is one character, a key may list several with spaces between them, and a
-sign that isn't listed is refused.
+sign that isn't listed is refused. On these lines, a `#` begins a comment after a space or a tab, and is
+otherwise refused, as in `section = x#1`. Only the title keeps a `#` as part of its text.
 
 | Key | Gives |
 |-|-|
@@ -196,8 +197,8 @@ pengecet  1     1/2     20:10     22:10       after pengecet  clash: 5+6 isn't o
 pengecet  2     1/2     20:14     22:14       always          hole: neither player sounds
 ```
 
-**A section** has the rows from its `section` line to the next. Its name is one word without `*`, and
-may be followed by a cycle of its own. The rest of the legend serves all sections, and may stand
+**A section** has the rows from its `section` line to the next. Its name is one word without `*` or `#`,
+and may be followed by a cycle of its own. The rest of the legend serves all sections, and may stand
 anywhere, but a `together` line below the first `section` line is refused. Both of the pair must be in
 every section. Any other part may be left out, and is silent there. A part that's there has to fill the
 section's cycle, with more than holds.

@@ -65,9 +65,11 @@ fn read_line(whole: Str, number: Int) -> Line {
   }
 
   start = Place { line: number, column: 1 }
-  line = trim_end(without_comment(whole))
+  uncommented = without_comment(whole)
+  has_comment = uncommented.size < whole.size
+  line = trim_end(uncommented)
   if line.is_empty() {
-    return if whole.has('#') { :comment } else { :blank }
+    return if has_comment { :comment } else { :blank }
   }
 
   if first_place(line, number, c => c != '\t' and c.is_unsafe_to_print()) is some(place) {
@@ -75,6 +77,15 @@ fn read_line(whole: Str, number: Int) -> Line {
   }
 
   if line.cut('=') is (key, some(value)) and is_name(key) and not key.has(':') {
+    // A row that's cut short no longer fills its cycle, but nothing would show that a value is.
+    if has_comment and not (uncommented.ends_with(" ") or uncommented.ends_with("\t")) {
+      fail mistake.at(
+        start,
+        `this line has a "#" with no space or tab right before it. `
+          + `Take the "#" out, or put a space before it to begin a comment`,
+      )
+    }
+
     return :entry(Entry { place: start, key: unicode.trim(key), value: unicode.trim(value) })
   }
 

@@ -17,6 +17,9 @@ fn listed(glyphs: [Glyph]) -> Text {
 
 test described {
   "cycle = 8  # beats"       => "cycle is 8"
+  "cycle = 8\t## see#4"      => "cycle is 8"
+  "title = Study#2"          => "title is Study#2"
+  "a: 1#x = 2\n   .#x = 2"   => "a has 1@4; stacked .@4"
   "title = Study #2: Rain"   => "title is Study #2: Rain"
   "  \n# title = none\n"     => "blank; comment"
   "\u{feff}a: 1 .\r\n   .\t" => "a has 1@4 .@6; stacked .@4"
@@ -35,6 +38,9 @@ test described {
   "\u{c}\n# \u{200f}x\r\r\n" => "blank; comment"
   "title = \u{1b}[2J"        => "1:9: this line has a control character"
 }
+
+expect described("\n{each("section = x#1", "bar=#", "cycle = 8# beats", "cycle = 8\u{a0}# beats")}")
+  .starts_with(`2:1: this line has a "#" with no space or tab right before it`)
 
 // This is "gendèr" as Latin-1 has it.
 expect read(concat(["a: 1\ngend", [0xe8], "r: 2"])) fails mistake.Mistake {

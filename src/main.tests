@@ -857,3 +857,29 @@ test "a # in a section's name doesn't cut the order short" with scenarios {
     )
   })
 }
+
+test "a # after a space begins a comment, and names that differ are different parts"
+    with scenarios {
+  music = """
+    title = Study#2
+    together = 3+6 # not 5+6
+    section = x1 #first
+    polos:   1 5
+    sangsih: . .
+    jublag1: 1 -
+    section = y
+    polos:   - 1
+    sangsih: 6 .
+    jublag2: 3 -
+    cycle = 2
+    order = y x1*2 y # see #4
+    """
+  stdout = """
+    Check of polos and sangsih: 0 holes, 1 clash
+
+    section  beat  length  polos at  sangsih at  when      what happens
+    y        1     1       16:10     17:10       after x1  clash: 5+6 isn't on your list
+
+    """
+  with_tool(() => expect run_score("--check", music) == CommandResult { exit_code: 1, stdout })
+}
