@@ -1,8 +1,7 @@
 # Notes
 
 ## Open questions about the spec
-1. Does a clash still come "in a row" if something that's fine is played between its strokes, such as one player's note alone? For now it doesn't, and gets a new row. One row would cover beats that have no clash, against rule 5.
-2. What if a join changes how many times a clash comes in a row? For now each way of entering gets one whole row, as it does for a hole, such as `after a … (3 times)` and `at the start … (2 times)`. Both count the strokes that they share. The other choice is an `always` row for those strokes, and another row for what the join adds.
+None.
 
 ## Rules that must always hold
 1. An octave dot belongs to exactly one note, and is never read as a rest. One that the rules put in doubt is refused.
