@@ -418,7 +418,6 @@ fn overlined_row_below(line: Size, page: [Line], legend: Legend) -> Int? {
 
   var has_overline = false
   for index in line..page.size {
-    invariant every between in line..index { page[between] is :stacked(_) }
     invariant has_overline == any between in line..index {
       page[between] is :stacked(glyphs) and any glyph in glyphs { legend.overline.has(glyph.char) }
     }

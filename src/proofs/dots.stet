@@ -44,6 +44,7 @@ proof fn lowered_is_typed(all: [Stack], place: Place, page: [Line], legend: Lege
   require are_the_stacks(all, page, legend), lines.is_row(place.line, page)
   claim lowered(all, place, legend) == typed_below(place, page, legend)
 
+  // A stack that touches the place is the whole run of dots there.
   prove every stack in all {
     if is_below(stack, place, legend) { stack.height == typed_below(place, page, legend) }
   }
