@@ -231,6 +231,9 @@ that's accepted, it's proved that:
 - Each stack of typed dots touches exactly one note. A note is an octave higher for each high dot that's
   stacked right above it or combined with it, and likewise lower for each low dot. A dot above its
   typed overline doesn't count.
+- No dot that's both `high` and `low` touches a line with only a comment. None lowers a note while the
+  next row has a note in its column, with only lines of dots and overlines between the rows, and a typed
+  overline below the dot.
 - A sign lasts exactly a beat, halved once for each overline that's typed above it in its column or
   combined with it. A bar line takes no time, and has no combining mark.
 - Each section runs from its `section` line to the next, no row is outside the sections, and the order
@@ -254,9 +257,11 @@ that's accepted, it's proved that:
 
 Only tested:
 - Splitting and sorting the lines, and so that a line of dots is never taken for a part's row, or for
-  more of a comment.
+  more of a comment, and that a comment's line is never taken for a blank one.
 - Finding the columns, and reading the legend, with its cycle and its list, each section's name and
   cycle, and the order's names and counts. So is the order that's used when none is given.
+- That a `together` line in a section is refused, and so are two names that are nearly alike, and a `#`
+  on a legend's line with no space or tab before it.
 - That a well-written score is accepted, that a typed overline with no sign under it is refused, and
   what each refusal says.
 - That a clash counts once where it begins and once at each new stroke, that a hole is a single row, and
@@ -265,15 +270,18 @@ Only tested:
   order of the rows.
 - That the melody shows a section's first playing, with a mark for each hole and each stroke of a clash.
 - The beats and lengths that `--notes` lists.
-- All that's drawn or printed, the practice parts included, and the exit codes.
+- All that's drawn or printed, with the practice parts and the blank lines under low dots, and the exit
+  codes.
 
 The tests generate scores with different legends, layouts and page widths, and up to four parts beside
 the pair, in rhythms down to an eighth of a beat. They read each row of the melody and of the practice
 parts back by its columns, and compare those, the check and the list of notes with a plain model. They
 also give those scores comments, other line endings and stray characters. They generate pieces of up to
-four sections too, and compare all that's printed with a model that plays every repeat. The built
-program is run on a score of 20,000 beats, on a clash that comes 80,000 times, on a sign with 30
-overlines, on a piece with 5,000 sections, and, without `--notes`, on a piece of 2^32 beats.
+four sections too, and compare all that's printed with a model that plays every repeat. In small
+scores they misplace comments, high dots, legend lines and `#`s, and mistype a name, and expect a
+refusal or the music that was meant. The built program is run on a score of 20,000 beats, on a clash
+that comes 80,000 times, on a sign with 30 overlines, on a piece with 5,000 sections, on 20,000 stacked
+dots, on 50,000 names, and, without `--notes`, on a piece of 2^32 beats.
 
 Checked at run time: it isn't proved that the program never panics. An overflow or an index that's out
 of range would stop it, and not give a wrong answer.
