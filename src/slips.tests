@@ -1,16 +1,16 @@
 // Makes the slips that a composer might, in generated scores. A score with a slip in it may be
 // refused, but is never read as other music.
-import arrays
 import unicode
-import ./pieces { Piece }
-import ./samples
 import ./interlock
 import ./joins
-import ./score
-import ./mistake
-import ./report
 import ./legend
 import ./lines
+import ./mistake
+import ./part
+import ./pieces { Piece }
+import ./report
+import ./samples
+import ./score
 
 // These may be one sign, or two that can't be taken for each other.
 table Dots    | high: Str | low: Str {
@@ -66,13 +66,12 @@ fn typed_out(name: Str, row: Row, dots: Dots) -> List<Text> {
 // Returns the pair's rows as they're read, or none if they're refused.
 fn read_rows(music: [Text]) -> List<Row>? {
   piece = samples.score_of("2", music.map(line => line[..])) catch _ { return none }
-  samples.only_section(piece).parts().map(part => {
-    arrays.map([0, 1], at => {
-      written = part.cells[at].written
-      octave = if written.action is :strike(pitch) { some(pitch.octave) } else { none }
-      Sign { octave, is_halved: written.overlines > 0 }
-    })
-  })
+  samples.only_section(piece).parts().map(each => [as_read(each.cells[0]), as_read(each.cells[1])])
+}
+
+fn as_read(cell: part.Cell) -> Sign {
+  octave = if cell.written.action is :strike(pitch) { some(pitch.octave) } else { none }
+  Sign { octave, is_halved: cell.written.overlines > 0 }
 }
 
 test "a remark on a line of its own changes no note, wherever it's put" {

@@ -71,7 +71,8 @@ fn draw_system(rows: [Row], system: System, margin: Size, legend: Legend) -> Tex
     high = dot_lines(symbols, system, legend.high.first(), direction: 1)
     low = dot_lines(symbols, system, legend.low.first(), direction: -1)
 
-    // A dot that stood between two rows with nothing to fence it off could be either's.
+    // A dot that stood between two rows with nothing to fence it off could be either's. An overline
+    // is fence enough, unless there's a note under it in the dot's column.
     is_in_doubt = if strokes.is_empty() {
       not dots_above.is_empty() or not high.is_empty()
     } else {
