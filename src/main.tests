@@ -167,7 +167,7 @@ test "a reader that goes away ends the tool with 141" with scenarios {
   })
 }
 
-// The scores in the tests below begin with these eight lines.
+// This takes eight lines, so the music that `run_score` puts after it begins on line 9.
 const common_legend = """
   notes = 1 2 3 5 6
   gongs = G P
@@ -179,15 +179,14 @@ const common_legend = """
   pair = polos sangsih
   """
 
-const piece_legend: Text = "{common_legend}\ntogether = 3+6"
-
-fn run_piece(options: Str, music: Str) -> CommandResult {
-  scenarios.write_file("piece.txt", "{piece_legend}\n{music}\n")
-  run_command("piece.txt {options}")
+fn run_score(options: Str, music: Str, legend: Str = common_legend) -> CommandResult {
+  scenarios.write_file("score.txt", "{legend}\n{music}\n")
+  run_command("score.txt {options}")
 }
 
 test "a part that doesn't fill its section is refused" with scenarios {
   music = """
+    together = 3+6
     cycle = 4
 
     section = pengawak
@@ -199,14 +198,15 @@ test "a part that doesn't fill its section is refused" with scenarios {
     sangsih: 1 . 2 .
     """
   with_tool(() => {
-    expect run_piece("--check", music) == refused(
-      "piece.txt:13:1: in section pengawak, polos lasts 5 beats, but the cycle is 4 beats"
+    expect run_score("--check", music) == refused(
+      "score.txt:13:1: in section pengawak, polos lasts 5 beats, but the cycle is 4 beats"
     )
   })
 }
 
 test "an order that leaves out a section is refused" with scenarios {
   music = """
+    together = 3+6
     cycle = 2
     order = pengawak*2
 
@@ -219,12 +219,13 @@ test "an order that leaves out a section is refused" with scenarios {
     sangsih: . 5
     """
   with_tool(() => {
-    expect run_piece("", music) == refused("piece.txt:11:1: the order leaves out section pengecet")
+    expect run_score("", music) == refused("score.txt:11:1: the order leaves out section pengecet")
   })
 }
 
 test "the notes are listed through the whole piece, as it's played" with scenarios {
   music = """
+    together = 3+6
     order = a*2 b a
 
     section = a 2
@@ -260,12 +261,13 @@ test "the notes are listed through the whole piece, as it's played" with scenari
 
     """
   with_tool(() => {
-    expect run_piece("--notes", music) == CommandResult { stdout }
+    expect run_score("--notes", music) == CommandResult { stdout }
   })
 }
 
 test "the check says which way of entering a section gives a finding" with scenarios {
   music = """
+    together = 3+6
     cycle = 4
     order = pengawak*2 pengecet*3 pengawak
 
@@ -289,12 +291,13 @@ test "the check says which way of entering a section gives a finding" with scena
 
     """
   with_tool(() => {
-    expect run_piece("--check", music) == CommandResult { exit_code: 1, stdout }
+    expect run_score("--check", music) == CommandResult { exit_code: 1, stdout }
   })
 }
 
 test "a hole that's longer after one section than another is listed for each" with scenarios {
   music = """
+    together = 3+6
     order = b a b c*999 b
     section = a 2
     polos:   1 .
@@ -317,12 +320,13 @@ test "a hole that's longer after one section than another is listed for each" wi
 
     """
   with_tool(() => {
-    expect run_piece("--check", music) == CommandResult { exit_code: 1, stdout }
+    expect run_score("--check", music) == CommandResult { exit_code: 1, stdout }
   })
 }
 
 test "a note that's held into the next section may sound with one on the list" with scenarios {
   music = """
+    together = 3+6
 
     section = a 2
     polos:   1 3
@@ -339,12 +343,13 @@ test "a note that's held into the next section may sound with one on the list" w
 
     """
   with_tool(() => {
-    expect run_piece("--check", music) == CommandResult { stdout }
+    expect run_score("--check", music) == CommandResult { stdout }
   })
 }
 
 test "each section is drawn once, as a score of its own would be" with scenarios {
   music = """
+    together = 3+6
     cycle = 4
     order = pengawak*2   pengecet*4
 
@@ -432,13 +437,14 @@ test "each section is drawn once, as a score of its own would be" with scenarios
 
     """
   with_tool(() => {
-    expect run_command("", input: "title = Gilak\n{piece_legend}\n{music}")
+    expect run_command("", input: "title = Gilak\n{common_legend}\n{music}")
       == CommandResult { exit_code: 1, stdout }
   })
 }
 
 test "a part that's left out of a section is tacet there" with scenarios {
   music = """
+    together = 3+6
     cycle = 2
 
     section = a
@@ -483,7 +489,7 @@ test "a part that's left out of a section is tacet there" with scenarios {
 
     """
   with_tool(() => {
-    expect run_piece("--melody --practice jublag", music) == CommandResult { stdout }
+    expect run_score("--melody --practice jublag", music) == CommandResult { stdout }
   })
 }
 
@@ -494,6 +500,7 @@ test "a piece may begin in silence, though its legend has no rest" with scenario
 
 test "eight strokes of one clash are one row" with scenarios {
   music = """
+    together = 3+6
     cycle = 3
 
              _______ _______ ___
@@ -511,13 +518,14 @@ test "eight strokes of one clash are one row" with scenarios {
 
     """
   with_tool(() => {
-    expect run_piece("--check", music) == CommandResult { exit_code: 1, stdout }
+    expect run_score("--check", music) == CommandResult { exit_code: 1, stdout }
   })
 }
 
 test "a clash is counted each time that one player strikes it while the other holds"
     with scenarios {
   music = """
+    together = 3+6
     cycle = 4
 
     polos:   1 5 - -
@@ -533,12 +541,13 @@ test "a clash is counted each time that one player strikes it while the other ho
 
     """
   with_tool(() => {
-    expect run_piece("--check", music) == CommandResult { exit_code: 1, stdout }
+    expect run_score("--check", music) == CommandResult { exit_code: 1, stdout }
   })
 }
 
 test "a clash is another one if the players swap notes, or an octave changes" with scenarios {
   music = """
+    together = 3+6
     cycle = 8
 
     polos:   3 3 5 5 5 3 3 3
@@ -557,12 +566,13 @@ test "a clash is another one if the players swap notes, or an octave changes" wi
 
     """
   with_tool(() => {
-    expect run_piece("--check", music) == CommandResult { exit_code: 1, stdout }
+    expect run_score("--check", music) == CommandResult { exit_code: 1, stdout }
   })
 }
 
 test "a hole or another clash ends a clash's row" with scenarios {
   music = """
+    together = 3+6
     cycle = 8
 
     polos:   2 2 . . 2 1 2 2
@@ -580,12 +590,13 @@ test "a hole or another clash ends a clash's row" with scenarios {
 
     """
   with_tool(() => {
-    expect run_piece("--check", music) == CommandResult { exit_code: 1, stdout }
+    expect run_score("--check", music) == CommandResult { exit_code: 1, stdout }
   })
 }
 
 test "a clash's row ends with its section" with scenarios {
   music = """
+    together = 3+6
     cycle = 4
     order = a*2 b*3
 
@@ -606,12 +617,13 @@ test "a clash's row ends with its section" with scenarios {
 
     """
   with_tool(() => {
-    expect run_piece("--check", music) == CommandResult { exit_code: 1, stdout }
+    expect run_score("--check", music) == CommandResult { exit_code: 1, stdout }
   })
 }
 
 test "a clash that keeps coming after just one join is one row for that join" with scenarios {
   music = """
+    together = 3+6
     cycle = 4
     order = a b*2
 
@@ -631,12 +643,13 @@ test "a clash that keeps coming after just one join is one row for that join" wi
 
     """
   with_tool(() => {
-    expect run_piece("--check", music) == CommandResult { exit_code: 1, stdout }
+    expect run_score("--check", music) == CommandResult { exit_code: 1, stdout }
   })
 }
 
 test "the melody marks every stroke of a clash that's one row in the check" with scenarios {
   music = """
+    together = 3+6
     cycle = 4
 
              ___ ___
@@ -666,13 +679,8 @@ test "the melody marks every stroke of a clash that's one row in the check" with
 
     """
   with_tool(() => {
-    expect run_piece("--melody --check", music) == CommandResult { exit_code: 1, stdout }
+    expect run_score("--melody --check", music) == CommandResult { exit_code: 1, stdout }
   })
-}
-
-fn run_score(options: Str, music: Str, legend: Str = common_legend) -> CommandResult {
-  scenarios.write_file("score.txt", "{legend}\n{music}\n")
-  run_command("score.txt {options}")
 }
 
 test "a commented-out row doesn't leave its dots to a neighbour" with scenarios {
