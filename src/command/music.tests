@@ -34,6 +34,103 @@ test "a practice part is drawn above the slower part and the gongs" with scenari
   })
 }
 
+test "a narrow page breaks after four beats, wherever the rows were broken" with scenarios {
+  music = """
+    cycle = 7
+    bar = |
+
+    polos:   1 . 3 . | 5
+    sangsih: . 2 . 5 | .
+    gong:    . . . P | .
+
+    polos:   . 2
+    sangsih: 3 .
+    gong:    . G
+    """
+  stdout = """
+    Practice part for polos
+
+    beat   1   2   3   4
+    polos: 1   .   3   .
+    gong:  .   .   .   P
+
+    beat   5   6   7
+    polos: 5   .   2
+    gong:  .   .   G
+
+    """
+  with_tool(() => {
+    expect run_score("--practice polos --width 30", music) == CommandResult { stdout }
+  })
+}
+
+test "a score that's typed with combining marks is drawn with them" with scenarios {
+  score = """
+    cycle = 2
+    notes = 1 2 3 5 6
+    rest = -
+    pair = pemade panerus
+    together = 6v+1^
+
+    pemade:  6\u{323} 3
+    panerus: -\u{305} 1\u{307}\u{305} -
+    """
+  stdout = """
+    Combined melody
+    a pemade, b panerus, + both, = still ringing, ? hole, ! clash
+
+    beat    1     2
+    melody: 6\u{323}\u{305} 1\u{307}\u{305}   3
+    player  a b   a
+
+    Check of pemade and panerus: 0 holes, 0 clashes
+
+    """
+  with_tool(() => {
+    scenarios.write_file("score.txt", score)
+    expect run_command("score.txt --melody --check") == CommandResult { stdout }
+  })
+}
+
+test "stacked octaves are drawn for both players, and are listed one by one" with scenarios {
+  music = """
+    cycle = 2
+    together = 1^^+6vv
+
+             .
+             . .
+    polos:   1 1
+
+    sangsih: 6 6
+             . .
+             . .
+    """
+  stdout = """
+    Combined melody
+    p polos, s sangsih, + both, - still ringing, ? hole, ! clash
+
+    beat    1   2
+            .
+            .   .
+    melody: 1   1
+    with    6   6
+            .   .
+            .   .
+
+    player  +   +
+    check       !
+
+    Check of polos and sangsih: 0 holes, 1 clash
+
+    beat  length  polos at  sangsih at  what happens
+    2     1       14:12     16:12       clash: 1^+6vv isn't on your list
+
+    """
+  with_tool(() => {
+    expect run_score("--melody --check", music) == CommandResult { exit_code: 1, stdout }
+  })
+}
+
 test "the melody marks every stroke of a clash that's one row in the check" with scenarios {
   music = """
     together = 3+6

@@ -1,6 +1,6 @@
 // What --notes lists.
 import server/scenarios { CommandResult, run_command }
-import ./tool { run_score, tiny, with_tool }
+import ./tool { common_legend, run_score, tiny, with_tool }
 
 test "the notes are listed as the composer's own legend has them" with scenarios {
   listed = """
@@ -58,5 +58,63 @@ test "the notes are listed through the whole piece, as it's played" with scenari
     """
   with_tool(() => {
     expect run_score("--notes", music) == CommandResult { stdout }
+  })
+}
+
+test "with no sections, a hold at the start carries on from the cycle's end" with scenarios {
+  music = """
+    cycle = 4
+
+    polos:   - 1 . 3
+    sangsih: 5 . . .
+    jublag:  - - 6 -
+    """
+  stdout = """
+    Timed notes
+
+    part     note  beat  length  written at
+    polos    1     2     1       11:12
+    polos    3     4     2       11:16
+    sangsih  5     1     1       12:10
+    jublag   6     3     4       13:14
+
+    Check of polos and sangsih: 1 hole, 1 clash
+
+    beat  length  polos at  sangsih at  what happens
+    1     1       11:10     12:10       clash: 3+5 isn't on your list
+    3     1       11:14     12:14       hole: neither player sounds
+
+    """
+  with_tool(() => {
+    expect run_command("--notes --check", input: "{common_legend}\n{music}\n")
+      == CommandResult { exit_code: 1, stdout }
+  })
+}
+
+test "in a piece of one section, a hold at the start is silent" with scenarios {
+  music = """
+    cycle = 4
+    section = a
+    polos:   - 1 . 3
+    sangsih: 5 . . .
+    jublag:  - - 6 -
+    """
+  stdout = """
+    Timed notes
+
+    part     note  beat  length  written at
+    polos    1     2     1       11:12
+    polos    3     4     1       11:16
+    sangsih  5     1     1       12:10
+    jublag   6     3     2       13:14
+
+    Check of polos and sangsih: 1 hole, 0 clashes
+
+    section  beat  length  polos at  sangsih at  when    what happens
+    a        3     1       11:14     12:14       always  hole: neither player sounds
+
+    """
+  with_tool(() => {
+    expect run_score("--notes --check", music) == CommandResult { exit_code: 1, stdout }
   })
 }

@@ -1,6 +1,6 @@
 // Which reports the options ask for, and the exit codes.
 import server/scenarios { CommandResult, run_command, start_command }
-import ./tool { tiny, with_tool }
+import ./tool { refused, run_score, tiny, with_tool }
 
 const study_melody = """
   Small study
@@ -62,6 +62,20 @@ test "a wrong option is refused" with scenarios {
   with_tool(() => {
     result = run_command("study.txt {each("--tempo", "--width 0", "--practice")}")
     expect result.exit_code == 2 and result.stdout == ""
+  })
+}
+
+test "a practice part that doesn't exist is refused, and no other report is printed"
+    with scenarios {
+  music = """
+    cycle = 2
+
+    polos:   1 .
+    sangsih: . 2
+    """
+  with_tool(() => {
+    expect run_score("--melody --practice ugal", music)
+      == refused(`score.txt: there's no part "ugal". The parts are polos, sangsih`)
   })
 }
 

@@ -1,4 +1,4 @@
-// Scores that are refused, other than for their dots, and some near misses that aren't.
+// Scores that are refused, and some near misses that are accepted. Dots in doubt are in dots.tests.
 import server/scenarios { CommandResult, run_command }
 import ./tool { refused, run_score, study, with_tool }
 
@@ -11,6 +11,24 @@ test "a score that can't be read prints nothing but the reason" with scenarios {
     scenarios.write_file("long.txt", "{study}jublag: 1")
     expect run_command("long.txt") == refused(
       "long.txt:23:1: jublag lasts 5 beats, but the cycle is 4 beats (line 23 has 4, line 26 has 1)"
+    )
+  })
+}
+
+test "a part that's too short is refused with the length of each of its rows" with scenarios {
+  music = """
+    cycle = 4
+
+    polos:   1 .
+    sangsih: . 2
+
+             _
+    polos:   3 .
+    sangsih: . 5
+    """
+  with_tool(() => {
+    expect run_score("", music) == refused(
+      "score.txt:11:1: polos lasts 3+1/2 beats, but the cycle is 4 beats (line 11 has 2, line 15 has 1+1/2)"
     )
   })
 }
@@ -88,6 +106,26 @@ test "a mistyped name doesn't lose a player's music" with scenarios {
   with_tool(() => {
     expect run_score("--practice jublag", music) == refused(
       "score.txt:17:1: \"{name}\" differs from \"jublag\" on line 13 only in case, in invisible "
+        + "characters or in how an accent is typed. "
+        + "Copy one name over the other, or give each part a name of its own"
+    )
+  })
+}
+
+test "of two mistakes, a mistyped name is reported before a stray dot that's above it"
+    with scenarios {
+  music = """
+    cycle = 2
+
+               .
+    polos:   1 .
+    sangsih: . 2
+    jublag:  1
+    Jublag:  2
+    """
+  with_tool(() => {
+    expect run_score("--check", music) == refused(
+      `score.txt:15:1: "Jublag" differs from "jublag" on line 14 only in case, in invisible `
         + "characters or in how an accent is typed. "
         + "Copy one name over the other, or give each part a name of its own"
     )
