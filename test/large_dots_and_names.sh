@@ -1,6 +1,6 @@
 #!/bin/sh
-# Runs scores that are far larger than any real one, where the search for a slip has most to do.
-set -e
+# Runs far more dots and names than any real score has, so that their checks have most to do.
+. "$(dirname "$0")/helpers.sh"
 
 legend='notes = 1
 rest = .
@@ -8,14 +8,6 @@ high = .
 low = .
 overline = _
 pair = a b'
-
-expect_refusal() {
-  code=0
-  "$PROGRAM" --check > out 2> err || code=$?
-  test "$code" = 2
-  test ! -s out
-  grep -qF -- "$1" err
-}
 
 # Only the last of 50,000 low dots has a note under it, past 20,000 more lines of dots.
 deep() {
@@ -29,12 +21,16 @@ deep() {
   echo "$legend"
 }
 
-deep "" | expect_refusal ":2:50003: this dot would lower the note above it"
-deep '\n' | "$PROGRAM" --practice a --width 1000000 > out
+deep "" | expect_exit 2 "$PROGRAM" --check
+test ! -s out
+expect_text err ":2:50003: this dot would lower the note above it"
+deep '\n' | expect_exit 0 "$PROGRAM" --practice a --width 1000000
 test "$(grep '^a:' out | grep -o 1 | wc -l)" -eq 50000
 
 # Only the last of 50,000 names is a slip for another.
 {
   awk 'BEGIN { for (n = 1; n <= 50000; n++) print "part" n ": 1"; print "Part7: 1\ncycle = 1" }'
   echo "$legend"
-} | expect_refusal ':50001:1: "Part7" differs from "part7" on line 7'
+} | expect_exit 2 "$PROGRAM" --check
+test ! -s out
+expect_text err ':50001:1: "Part7" differs from "part7" on line 7'

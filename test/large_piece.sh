@@ -1,6 +1,6 @@
 #!/bin/sh
 # Runs pieces far longer than any real one: one with many sections, and one with the most beats.
-set -e
+. "$(dirname "$0")/helpers.sh"
 
 legend='notes = 1 2 5
 rest = .
@@ -18,9 +18,7 @@ sections=5000
   }'
 } > many.txt
 
-code=0
-"$PROGRAM" --melody --practice a --practice c7 --notes --check many.txt > out || code=$?
-test "$code" = 1
+expect_exit 1 "$PROGRAM" --melody --practice a --practice c7 --notes --check many.txt
 grep -qxF "Check of a and b: 1 hole, 5,001 clashes" out
 test "$(grep -c '^tacet$' out)" -eq "$sections"
 test "$(grep -c '^a  *1 ' out)" -eq $((3 * sections))
@@ -39,13 +37,9 @@ longest() {
   }'
 }
 
-code=0
-longest "" | "$PROGRAM" > out || code=$?
-test "$code" = 1
+longest "" | expect_exit 1 "$PROGRAM"
 grep -qxF "Check of a and b: 1 hole, 0 clashes" out
 grep -q '^x  *1  *1 .* at the start  hole' out
 
-code=0
-longest " x" | "$PROGRAM" > out 2> err || code=$?
-test "$code" = 2
-grep -qF "section x makes the piece longer than 4294967296 beats" err
+longest " x" | expect_exit 2 "$PROGRAM"
+expect_text err "section x makes the piece longer than 4294967296 beats"

@@ -1,7 +1,7 @@
 #!/bin/sh
 # Runs a score far longer than any real one through every report, then one that's a single clash
 # throughout, and then the finest rhythm that can be counted.
-set -e
+. "$(dirname "$0")/helpers.sh"
 
 beats=20000
 {
@@ -16,9 +16,7 @@ beats=20000
   }'
 } > large.txt
 
-code=0
-"$PROGRAM" --melody --practice polos --practice sangsih --notes --check large.txt > out || code=$?
-test "$code" = 1
+expect_exit 1 "$PROGRAM" --melody --practice polos --practice sangsih --notes --check large.txt
 grep -qxF "Check of polos and sangsih: 20,000 holes, 20,000 clashes" out
 test "$(grep '^melody:' out | grep -o '6 1 2 \.' | wc -l)" -eq "$beats"
 test "$(grep -c '^sangsih  1^ ' out)" -eq "$beats"
@@ -28,9 +26,7 @@ awk -v beats="$beats" 'BEGIN {
   for (beat = 0; beat < beats; beat++) print "   _______\n   _______\na: 3 3 3 3\nb: 5"
 }' > same.txt
 
-code=0
-"$PROGRAM" same.txt > out || code=$?
-test "$code" = 1
+expect_exit 1 "$PROGRAM" same.txt
 grep -qxF "Check of a and b: 0 holes, 1 clash" out
 grep -qxF "1     20000   7:4   8:4   clash: 3+5 isn't on your list (80,000 times)" out
 test "$(grep '^check ' out | grep -o '!' | wc -l)" -eq $((4 * beats))
@@ -46,7 +42,5 @@ awk 'BEGIN {
   print "a: 111111111111111111111111111111.\nb: ."
 }' > fine.txt
 
-code=0
-"$PROGRAM" fine.txt > out || code=$?
-test "$code" = 1
+expect_exit 1 "$PROGRAM" fine.txt
 grep -q '^1+1073741823/1073741824  1/1073741824 .* hole' out
