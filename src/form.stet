@@ -1,7 +1,7 @@
 // The form of a piece: which lines belong to each section, and the order that they're played in.
 import unicode
 import ./beats { Cycle }
-import ./legend { Entry, Legend }
+import ./legend { Entry, Key, Legend, cycle_rule, find }
 import ./lines { Line }
 import ./mistake { Mistake, Place }
 import ./order { Count, Order, Run }
@@ -36,13 +36,13 @@ spec fn are_the_sections(all: [Outline], page: [Line]) -> Bool {
     }
 }
 
-pub fn read(page: [Line], key: Legend) -> Form {
+pub fn read(page: [Line], legend: Legend) -> Form {
   claim if succeeds and result.order is none {
     (every line in page { not is_heading(line) })
       and result.outlines is [only]
       and only.start == 0
       and only.end == page.size
-      and key.cycle == only.cycle
+      and legend.cycle == only.cycle
   }
 
   // No row is left outside the sections.
@@ -61,11 +61,11 @@ pub fn read(page: [Line], key: Legend) -> Form {
     }
   }
 
-  outlines = named_outlines(page, key)
-  order_line = legend.find(lines.entries(page), :order)
+  outlines = named_outlines(page, legend)
+  order_line = find(lines.entries(page), :order)
   if outlines.is_empty() {
     if order_line is some(entry) { fail without_sections(entry) }
-    cycle = key.cycle else panic("a legend with no sections has a cycle")
+    cycle = legend.cycle else panic("a legend with no sections has a cycle")
     return Form { outlines: [Outline { name: "", cycle, start: 0, end: page.size }], order: none }
   }
 
@@ -81,7 +81,7 @@ pub fn read(page: [Line], key: Legend) -> Form {
   Form { outlines, order: played }
 }
 
-fn named_outlines(page: [Line], key: Legend) -> List<Outline> {
+fn named_outlines(page: [Line], legend: Legend) -> List<Outline> {
   claim if succeeds { are_the_sections(result, page) }
 
   var found = List<Outline>(), names = Set<Text>()
@@ -98,9 +98,9 @@ fn named_outlines(page: [Line], key: Legend) -> List<Outline> {
     }
 
     :entry(entry) = line else continue
-    if entry.key != legend.Key.section.name { continue }
+    if entry.key != Key.section.name { continue }
 
-    (name, cycle) = read_heading(entry, key)
+    (name, cycle) = read_heading(entry, legend)
     if names.has(name) {
       fail mistake.at(entry.place, "two sections are named {name}")
     }
@@ -113,7 +113,7 @@ fn named_outlines(page: [Line], key: Legend) -> List<Outline> {
   found
 }
 
-fn read_heading(entry: Entry, key: Legend) -> (Text, Cycle) {
+fn read_heading(entry: Entry, legend: Legend) -> (Text, Cycle) {
   (name, rest) = unicode.split_prefix_where(entry.value, char => not char.is_space())
   if name.is_empty() { fail mistake.at(entry.place, "a section needs a name") }
   if name.has('*') {
@@ -121,7 +121,7 @@ fn read_heading(entry: Entry, key: Legend) -> (Text, Cycle) {
   }
 
   if rest.is_empty() {
-    shared_cycle = key.cycle else fail mistake.at(
+    shared_cycle = legend.cycle else fail mistake.at(
       entry.place,
       "section {name} needs a cycle after its name, or the legend needs a line such as \"cycle = 8\"",
     )
@@ -130,7 +130,7 @@ fn read_heading(entry: Entry, key: Legend) -> (Text, Cycle) {
 
   cycle = beats.parse_cycle(unicode.trim(rest)) else fail mistake.at(
     entry.place,
-    "section {name} has \"{unicode.trim(rest)}\" after its one-word name, but {legend.cycle_rule}",
+    "section {name} has \"{unicode.trim(rest)}\" after its one-word name, but {cycle_rule}",
   )
   (name, cycle)
 }

@@ -3,8 +3,8 @@ import ./samples
 // Writes each section's name, cycle and lines, and then the order's words and what they mean.
 fn described(typed: [Str]) -> Text {
   page = lines.read(typed.join("\n"))
-  key = legend.read(lines.entries(page + lines.read(samples.signs_legend)))
-  found = read(page, key) catch e { return e.text() }
+  legend = legend.read(lines.entries(page + lines.read(samples.signs_legend)))
+  found = read(page, legend) catch e { return e.text() }
   sections = found.outlines
     .map(each => "{each.name} {beats.fraction(each.cycle)} on {each.start + 1}-{each.end}")
     .join(", ")

@@ -88,33 +88,33 @@ data Row { name: Text, line: Int, signs: List<Written> }
 pub fn read(input: [u8]) -> Score {
   claim if succeeds {
     lines.read(input) returns page
-      and legend.read(lines.entries(page)) returns key
-      and form.read(page, key) returns plan
-      and gather(page, key) returns gathered
-      and result.legend == key
+      and legend.read(lines.entries(page)) returns legend
+      and form.read(page, legend) returns plan
+      and gather(page, legend) returns gathered
+      and result.legend == legend
       and result.order == plan.order
       and result.sections.size == plan.outlines.size
       and every i, outline in plan.outlines {
-        is_read_from(result.sections[i], outline, page, gathered, key)
+        is_read_from(result.sections[i], outline, page, gathered, legend)
       }
   }
 
   page = lines.read(input)
-  key = legend.read(lines.entries(page))
-  plan = form.read(page, key)
-  gathered = gather(page, key)
-  sections = plan.outlines.map(outline => read_section(outline, page, gathered, key))
-  Score { legend: key, sections, order: plan.order }
+  legend = legend.read(lines.entries(page))
+  plan = form.read(page, legend)
+  gathered = gather(page, legend)
+  sections = plan.outlines.map(outline => read_section(outline, page, gathered, legend))
+  Score { legend, sections, order: plan.order }
 }
 
-fn read_section(outline: Outline, page: [Line], gathered: Signs, key: Legend) -> Section {
-  claim if succeeds { is_read_from(result, outline, page, gathered, key) }
+fn read_section(outline: Outline, page: [Line], gathered: Signs, legend: Legend) -> Section {
+  claim if succeeds { is_read_from(result, outline, page, gathered, legend) }
 
-  found = rows(page[outline.start..outline.end], outline.start + 1, gathered, key) catch e {
+  found = rows(page[outline.start..outline.end], outline.start + 1, gathered, legend) catch e {
     fail outline.locate(e)
   }
 
-  assemble(found, outline, key) catch e { fail outline.locate(e) }
+  assemble(found, outline, legend) catch e { fail outline.locate(e) }
 }
 
 // The section has the parts that are typed on its lines, with all their signs and no others.
@@ -123,13 +123,13 @@ spec fn is_read_from(
   outline: Outline,
   page: [Line],
   gathered: Signs,
-  key: Legend,
+  legend: Legend,
 ) -> Bool {
   if not (outline.start <= outline.end <= page.size) { return false }
   typed = page[outline.start..outline.end]
   section.name == outline.name
     and section.cycle == outline.cycle
-    and has_the_parts(section, typed, key)
+    and has_the_parts(section, typed, legend)
     and every each in [section.first, section.second] + section.others {
       is_as_typed(written(each), typed_places(typed, each.name, gathered), gathered)
     }
@@ -137,63 +137,63 @@ spec fn is_read_from(
 
 // A sign has the marks that are typed onto it and those that are stacked on it, and no others. Only
 // a note has dots. A bar line is no sign, and has no marks to lose.
-spec fn is_gathered(glyph: Glyph, found: Sign?, page: [Line], key: Legend) -> Bool {
+spec fn is_gathered(glyph: Glyph, found: Sign?, page: [Line], legend: Legend) -> Bool {
   place = glyph.place
-  sign = found else return key.in_row.get(glyph.char) == :bar and glyph.marks.is_empty()
+  sign = found else return legend.in_row.get(glyph.char) == :bar and glyph.marks.is_empty()
   is_note = sign.meaning == :note
   sign.char == glyph.char
-    and key.in_row.get(glyph.char) == sign.meaning
+    and legend.in_row.get(glyph.char) == sign.meaning
     and sign.meaning != :bar
     and sign.high
-      == signs.high_marks(glyph) + (if is_note { dots.typed_above(place, page, key) } else { 0 })
+      == signs.high_marks(glyph) + (if is_note { dots.typed_above(place, page, legend) } else { 0 })
     and sign.low
-      == signs.low_marks(glyph) + (if is_note { dots.typed_below(place, page, key) } else { 0 })
+      == signs.low_marks(glyph) + (if is_note { dots.typed_below(place, page, legend) } else { 0 })
     and (is_note or sign.high + sign.low == 0)
     and sign.overlines
-      == signs.overline_marks(glyph) + overlines.typed_above(place.line, place.column, page, key)
+      == signs.overline_marks(glyph) + overlines.typed_above(place.line, place.column, page, legend)
 }
 
-spec fn is_well_stacked(line: Line, key: Legend) -> Bool {
+spec fn is_well_stacked(line: Line, legend: Legend) -> Bool {
   :stacked(glyphs) = line else return true
   every glyph in glyphs {
-    (key.high + key.low + key.overline).has(glyph.char) and glyph.marks.is_empty()
+    (legend.high + legend.low + legend.overline).has(glyph.char) and glyph.marks.is_empty()
   }
 }
 
 // Finds the signs of the parts' rows, and counts the dots and overlines of each.
-fn gather(page: [Line], key: Legend) -> Signs {
+fn gather(page: [Line], legend: Legend) -> Signs {
   proved require lines.is_laid_out(page)
   claim if succeeds {
     every line in page {
       if line is :row(_, glyphs) {
-        every glyph in glyphs { is_gathered(glyph, result.get(glyph.place), page, key) }
+        every glyph in glyphs { is_gathered(glyph, result.get(glyph.place), page, legend) }
       }
     }
   }
 
-  claim if succeeds { dots.each_has_one_note(page, result, key) }
-  claim if succeeds { dots.are_clear_of_comments(page, key) }
-  claim if succeeds { dots.are_clear_of_overlines(page, result, key) }
+  claim if succeeds { dots.each_has_one_note(page, result, legend) }
+  claim if succeeds { dots.are_clear_of_comments(page, legend) }
+  claim if succeeds { dots.are_clear_of_overlines(page, result, legend) }
 
   // Nothing between the rows is passed over, such as a dot that the legend doesn't have.
   claim if succeeds {
-    every line in page { is_well_stacked(line, key) }
+    every line in page { is_well_stacked(line, legend) }
   }
 
-  check_row_names(page, key)
+  check_row_names(page, legend)
   check_spellings(page)
-  var gathered = signs.read(page, key)
-  check_stacked_lines(page, key)
-  overlines.gather(edit gathered, page, key)
-  dots.gather(edit gathered, page, key)
-  dots.check_beside_comments(page, key)
-  dots.check_above_overlines(page, gathered, key)
+  var gathered = signs.read(page, legend)
+  check_stacked_lines(page, legend)
+  overlines.gather(edit gathered, page, legend)
+  dots.gather(edit gathered, page, legend)
+  dots.check_beside_comments(page, legend)
+  dots.check_above_overlines(page, gathered, legend)
   gathered
 }
 
 // The pair is the one that the legend names, and each other name that begins a row has one part.
-spec fn has_the_parts(section: Section, page: [Line], key: Legend) -> Bool {
-  pair = [key.first_player, key.second_player]
+spec fn has_the_parts(section: Section, page: [Line], legend: Legend) -> Bool {
+  pair = [legend.first_player, legend.second_player]
   [section.first.name, section.second.name] == pair
     and (every line in page {
       if line is :row(name, _) {
@@ -244,19 +244,19 @@ spec fn signs_of(all_rows: [Row], name: Str) -> [Written] {
   all_rows.filter(row => row.name == name).flat_map(row => row.signs)
 }
 
-fn assemble(all_rows: [Row], outline: Outline, key: Legend) -> Section {
+fn assemble(all_rows: [Row], outline: Outline, legend: Legend) -> Section {
   claim if succeeds {
     result.name == outline.name
       and result.cycle == outline.cycle
-      and result.first.name == key.first_player
-      and result.second.name == key.second_player
-      and (every other in result.others { not is_player(other.name, key) })
+      and result.first.name == legend.first_player
+      and result.second.name == legend.second_player
+      and (every other in result.others { not is_player(other.name, legend) })
       and are_distinct(result.others)
   }
 
   claim if succeeds {
     every row in all_rows {
-      is_player(row.name, key) or any other in result.others { other.name == row.name }
+      is_player(row.name, legend) or any other in result.others { other.name == row.name }
     }
   }
 
@@ -283,14 +283,14 @@ fn assemble(all_rows: [Row], outline: Outline, key: Legend) -> Section {
   Section {
     name: outline.name,
     cycle: outline.cycle,
-    first: player(parts, key.first_player),
-    second: player(parts, key.second_player),
-    others: parts.filter(each => not is_player(each.name, key)),
+    first: player(parts, legend.first_player),
+    second: player(parts, legend.second_player),
+    others: parts.filter(each => not is_player(each.name, legend)),
   }
 }
 
-fn is_player(name: Str, key: Legend) -> Bool {
-  name == key.first_player or name == key.second_player
+fn is_player(name: Str, legend: Legend) -> Bool {
+  name == legend.first_player or name == legend.second_player
 }
 
 fn player(parts: [Part], name: Str) -> Part {
@@ -299,10 +299,10 @@ fn player(parts: [Part], name: Str) -> Part {
 }
 
 // A legend's dot may be a letter, and "o : ." mustn't be a part that's named "o" and has a rest.
-fn check_row_names(page: [Line], key: Legend) {
+fn check_row_names(page: [Line], legend: Legend) {
   for index, line in page {
     :row(name, _) = line else continue
-    if not name.char_list().any(char => lines.makes_a_name(char) and not key.is_stacked(char)) {
+    if not name.char_list().any(char => lines.makes_a_name(char) and not legend.is_stacked(char)) {
       fail mistake.at(
         Place { line: index + 1, column: 1 },
         "\"{name}\" looks like the legend's dots or overlines, so it can't be a part's name",
@@ -340,13 +340,13 @@ fn is_invisible(char: Char) -> Bool {
   unicode.is_default_ignorable(char) or char is '\u{2800}' | '\u{fff9}'..='\u{fffb}'
 }
 
-fn check_stacked_lines(page: [Line], key: Legend) {
-  claim succeeds == every line in page { is_well_stacked(line, key) }
+fn check_stacked_lines(page: [Line], legend: Legend) {
+  claim succeeds == every line in page { is_well_stacked(line, legend) }
 
   for line in page {
     :stacked(glyphs) = line else continue
     for glyph in glyphs {
-      if not key.is_stacked(glyph.char) {
+      if not legend.is_stacked(glyph.char) {
         fail mistake.at(
           glyph.place,
           "the legend has no octave dot or overline \"{glyph.char}\". "
@@ -362,7 +362,7 @@ fn check_stacked_lines(page: [Line], key: Legend) {
 }
 
 // `page` may be a stretch of the score, which begins on `first_line`.
-fn rows(page: [Line], first_line: Int, gathered: Signs, key: Legend) -> List<Row> {
+fn rows(page: [Line], first_line: Int, gathered: Signs, legend: Legend) -> List<Row> {
   claim if succeeds {
     every line in page {
       if line is :row(name, _) {
@@ -387,14 +387,14 @@ fn rows(page: [Line], first_line: Int, gathered: Signs, key: Legend) -> List<Row
     found.push(Row {
       name,
       line: first_line + index,
-      signs: row_signs(name, glyphs, gathered, key),
+      signs: row_signs(name, glyphs, gathered, legend),
     })
   }
 
   found
 }
 
-fn row_signs(name: Str, glyphs: [Glyph], gathered: Signs, key: Legend) -> List<Written> {
+fn row_signs(name: Str, glyphs: [Glyph], gathered: Signs, legend: Legend) -> List<Written> {
   claim if succeeds { is_as_typed(result, sign_places(glyphs, gathered), gathered) }
 
   var found = List<Written>()
@@ -402,7 +402,7 @@ fn row_signs(name: Str, glyphs: [Glyph], gathered: Signs, key: Legend) -> List<W
     invariant is_as_typed(found, sign_places(glyphs[..at], gathered), gathered)
 
     sign = gathered.get(glyph.place) else continue  // It's a bar line.
-    if sign.meaning == :gong and is_player(name, key) {
+    if sign.meaning == :gong and is_player(name, legend) {
       fail mistake.at(glyph.place, "a gong mark can't be in a part of the pair")
     }
 
