@@ -2,6 +2,7 @@
 import unicode
 import ./legend { Entry }
 import ./mistake { Place }
+import ./names { Label }
 
 // A character of the music, with any combining marks that are typed onto it.
 pub data Glyph { place: Place, char: Char, marks: List<Char> = [] }
@@ -49,6 +50,16 @@ pub fn entries(page: [Line]) -> List<Entry> {
   page.filter_map(line => if line is :entry(entry) { entry } else { none })
 }
 
+pub fn labels(page: [Line]) -> List<Label> {
+  var found = List<Label>()
+  for index, line in page {
+    :row(name, _) = line else continue
+    found.push(Label { name, place: Place { line: index + 1, column: 1 } })
+  }
+
+  found
+}
+
 fn not_utf8(input: [u8]) -> mistake.Mistake {
   end = input.find_invalid_utf8() else panic("the input isn't UTF-8")
   before = input[..end].utf8_lossy()
@@ -76,7 +87,7 @@ fn read_line(whole: Str, number: Int) -> Line {
     fail mistake.at(place, "this line has a control character")
   }
 
-  if line.cut('=') is (key, some(value)) and is_name(key) and not key.has(':') {
+  if line.cut('=') is (key, some(value)) and names.is_name(key) and not key.has(':') {
     // A row that's cut short no longer fills its cycle, but nothing would show that a value is.
     if has_comment and not (uncommented.ends_with(" ") or uncommented.ends_with("\t")) {
       fail mistake.at(
@@ -94,8 +105,8 @@ fn read_line(whole: Str, number: Int) -> Line {
   }
 
   (label, some(music)) = line.cut(':') else return :stacked(glyphs(line, start))
-  if not is_name(label) { return :stacked(glyphs(line, start)) }
-  [name] = unicode.words(label) else fail mistake.at(start, "a part's name must be one word")
+  if not names.is_name(label) { return :stacked(glyphs(line, start)) }
+  name = names.read(label, start)
   :row(name, glyphs(music, Place { line: number, column: unicode.display_width(label) + 2 }))
 }
 
@@ -111,11 +122,6 @@ fn first_place(line: Str, number: Int, is_wanted: fn(Char) -> Bool) -> Place? {
 fn place_after(start_of_line: Str, number: Int) -> Place {
   Place { line: number, column: unicode.display_width(start_of_line) + 1 }
 }
-
-// Without this, ". : ." would be a part that's named "." and has a rest.
-fn is_name(text: Str) -> Bool { text.char_list().any(makes_a_name) }
-
-pub fn makes_a_name(char: Char) -> Bool { unicode.is_letter(char) or char.is_digit() }
 
 // A title is kept whole, since it may well be "Study #2".
 fn without_comment(line: Str) -> Str {

@@ -1,6 +1,8 @@
 // What the tests of several modules share.
+import ./beats
 import ./legend { Legend }
 import ./lines { Line }
+import ./part { Part }
 import ./score { Score, Section }
 import ./signs { Signs }
 
@@ -44,3 +46,18 @@ pub fn only_section(whole: Score) -> Section {
   [section] = whole.sections else panic("the score has several sections")
   section
 }
+
+// Writes when each part strikes each note, or else the refusal.
+pub fn timed_notes(cycle: Str, music: [Str]) -> Text {
+  section = section_of(cycle, music) catch e { return e.text() }
+  section.parts().map(each => "{each.name}: {strikes(each).join(" ")}").join("; ")
+}
+
+pub fn strikes(each: Part) -> List<Text> {
+  each.cells.filter_map(cell => {
+    :strike(pitch) = cell.written.action else return none
+    "{pitch.text()}@{beats.position(cell.start)}"
+  })
+}
+
+pub fn refusal(music: [Str]) -> Text { timed_notes("1", music) }

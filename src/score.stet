@@ -1,11 +1,11 @@
 // Reads a whole score, from its text to timed parts.
-import unicode
 import ./beats { Cycle, Overlines }
 import ./dots
 import ./form { Outline }
 import ./legend { Legend }
 import ./lines { Glyph, Line }
 import ./mistake { Mistake, Place }
+import ./names
 import ./order { Entrance, Order }
 import ./overlines
 import ./part { Action, Part, Written }
@@ -102,6 +102,7 @@ pub fn read(input: [u8]) -> Score {
   page = lines.read(input)
   legend = legend.read(lines.entries(page))
   plan = form.read(page, legend)
+  names.check(lines.labels(page), legend)
   gathered = gather(page, legend)
   sections = plan.outlines.map(outline => read_section(outline, page, gathered, legend))
   Score { legend, sections, order: plan.order }
@@ -180,8 +181,6 @@ fn gather(page: [Line], legend: Legend) -> Signs {
     every line in page { is_well_stacked(line, legend) }
   }
 
-  check_row_names(page, legend)
-  check_spellings(page)
   var gathered = signs.read(page, legend)
   check_stacked_lines(page, legend)
   overlines.gather(edit gathered, page, legend)
@@ -296,48 +295,6 @@ fn is_player(name: Str, legend: Legend) -> Bool {
 fn player(parts: [Part], name: Str) -> Part {
   parts.first_where(each => each.name == name)
     else fail mistake.anywhere("the pair names {name}, but no row begins with \"{name}:\"")
-}
-
-// A legend's dot may be a letter, and "o : ." mustn't be a part that's named "o" and has a rest.
-fn check_row_names(page: [Line], legend: Legend) {
-  for index, line in page {
-    :row(name, _) = line else continue
-    if not name.char_list().any(char => lines.makes_a_name(char) and not legend.is_stacked(char)) {
-      fail mistake.at(
-        Place { line: index + 1, column: 1 },
-        "\"{name}\" looks like the legend's dots or overlines, so it can't be a part's name",
-      )
-    }
-  }
-}
-
-// A name that's mistyped would make a new part, and its player would never get that row.
-fn check_spellings(page: [Line]) {
-  var first_lines = Map<Text, Int>(), by_key = Map<Text, Text>()
-  for index, line in page {
-    :row(name, _) = line else continue
-    if first_lines.has(name) { continue }
-    first_lines[name] = index + 1
-    earlier = by_key.get_or_insert(spelling_key(name), name)
-    if earlier != name {
-      fail mistake.at(
-        Place { line: index + 1, column: 1 },
-        "\"{name}\" differs from \"{earlier}\" on line {first_lines[earlier]} only in case, "
-          + "in invisible characters or in how an accent is typed. "
-          + "Copy one name over the other, or give each part a name of its own",
-      )
-    }
-  }
-}
-
-// Invisible characters go first, since one may stand between a letter and its accent.
-fn spelling_key(name: Str) -> Text {
-  unicode.name_key(unicode.split_where(name, is_invisible).join(""))
-}
-
-// Unicode's list leaves out the blank Braille pattern and the annotation marks, which show nothing.
-fn is_invisible(char: Char) -> Bool {
-  unicode.is_default_ignorable(char) or char is '\u{2800}' | '\u{fff9}'..='\u{fffb}'
 }
 
 fn check_stacked_lines(page: [Line], legend: Legend) {

@@ -1,16 +1,4 @@
-import ./samples { only_section }
-
-fn timed_notes(cycle: Str, music: [Str]) -> Text {
-  section = samples.section_of(cycle, music) catch e { return e.text() }
-  section.parts().map(each => "{each.name}: {strikes(each).join(" ")}").join("; ")
-}
-
-fn strikes(each: Part) -> List<Text> {
-  each.cells.filter_map(cell => {
-    :strike(pitch) = cell.written.action else return none
-    "{pitch.text()}@{beats.position(cell.start)}"
-  })
-}
+import ./samples { refusal, strikes, timed_notes }
 
 test "stacked signs become timed notes" {
   expect timed_notes("2", [
@@ -41,8 +29,6 @@ test "the slower part and the gongs have to fill the cycle too" {
     == "3:1: c lasts 1+1/2 beats, but the cycle is 2 beats (line 3 has 1, line 4 has 1/2)"
 }
 
-fn refusal(music: [Str]) -> Text { timed_notes("1", music) }
-
 expect refusal(["a: 1"]) == `the pair names b, but no row begins with "b:"`
 expect refusal(["a: 1", "b:"]) == "2:1: b lasts 0 beats, but the cycle is 1 beat"
 expect refusal(["a: -"]) == "1:1: a has nothing but holds"
@@ -57,18 +43,6 @@ expect refusal(["   .\u{305}", "a: 1"]).starts_with("1:4: a combining mark can o
 expect refusal(["a: 1", "b: 2", " . : ."])
   .starts_with(`3:4: the legend has no octave dot or overline ":"`)
 
-test "dots that are letters don't begin a row, even with a colon after them" {
-  music = "   _______\na: 1 2 1 2\n   o : . .\nb: 2   ."
-  legend = "cycle=2\npair=a b\nnotes=1 2\nrest=.\nhigh=o\nlow=.\noverline=_"
-  expect read("{music}\n{legend}") fails mistake.Mistake { place: some(Place { line: 3, .. }), .. }
-}
-
-test "a part's name may have the legend's dots in it, if it has another letter too" {
-  legend = "cycle=1\npair=polos oa\nnotes=1\nhigh=o"
-  expect only_section(read("polos: 1\noa: 1\n{legend}")).parts().map(part => part.name)
-    == ["polos", "oa"]
-}
-
 test "a dot that's both high and low is refused on either side of a comment's line" {
   comment = each("#", " \t# softly", "#c: 1", "# title = x")
   doubt = "this dot touches a comment's line"
@@ -82,23 +56,6 @@ test "a dot may be near a comment, if it can't be taken for another row's" {
   expect timed_notes("1", ["#", "   '", "a: 1", "b: 2", "   ,", "#"]) == "a: 1^@1; b: 2v@1"
   expect timed_notes("1", ["   .#", "a: 1 # x", "b: 2#", "   . # y"]) == "a: 1^@1; b: 2v@1"
   expect timed_notes("1/2", ["#", "   _", "   .", "a: 1", "#", "b: .\u{305}"]) == "a: 1^@1; b: "
-}
-
-test "names that are nearly alike are refused without sections too, before a part comes out short" {
-  expect timed_notes("2", ["a: 1", "b: . .", "A: 2"])
-    .starts_with(`3:1: "A" differs from "a" on line 1`)
-  expect refusal(["a: 1", "b: .", "GONG: G", "gong: G", "Gong: G"])
-    .starts_with(`4:1: "gong" differs from "GONG" on line 3`)
-}
-
-const line_pieces: List<Text> = ["o", "T", ".", "'", ":", "=", " ", "\u{307}"]
-
-test "no line of dots, overlines and stray punctuation adds a part or a sign" {
-  legend = "cycle=1\npair=a b\nnotes=1\nrest=. o\nhigh=o\nlow=.\noverline=T"
-  line = "{each(line_pieces)}{each(line_pieces)}{each(line_pieces)}{each(line_pieces)}"
-  score = read("a:1\n{line}\nb: 1\n{legend}") catch _ { return }
-  expect only_section(score).parts().map(part => (part.name, part.cells.size))
-    == [("a", 1), ("b", 1)]
 }
 
 // Reads a piece whose legend has a cycle of 2.
