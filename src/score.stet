@@ -1,13 +1,12 @@
 // Reads a whole score, from its text to timed parts.
 import ./beats { Cycle, Overlines }
-import ./dots
 import ./form { Outline }
 import ./legend { Legend }
 import ./lines { Glyph, Line }
-import ./mistake { Mistake, Place }
+import ./marks
+import ./mistake { Place }
 import ./names
 import ./order { Entrance, Order }
-import ./overlines
 import ./part { Action, Part, Written }
 import ./pitch { Pitch }
 import ./signs { Sign, Signs }
@@ -85,12 +84,14 @@ pub fn Score.pair(self, section: Size, entrance: Entrance) -> (Part, Part) {
 // One line of a part. A long part has several, which are played one after another.
 data Row { name: Text, line: Int, signs: List<Written> }
 
+// Reading stops at the first mistake, and each step goes over the whole score before the next one
+// begins. So moving a step changes which refusal a score with two mistakes gets.
 pub fn read(input: [u8]) -> Score {
   claim if succeeds {
     lines.read(input) returns page
       and legend.read(lines.entries(page)) returns legend
       and form.read(page, legend) returns plan
-      and gather(page, legend) returns gathered
+      and marks.gather(page, legend) returns gathered
       and result.legend == legend
       and result.order == plan.order
       and result.sections.size == plan.outlines.size
@@ -103,7 +104,7 @@ pub fn read(input: [u8]) -> Score {
   legend = legend.read(lines.entries(page))
   plan = form.read(page, legend)
   names.check(lines.labels(page), legend)
-  gathered = gather(page, legend)
+  gathered = marks.gather(page, legend)
   sections = plan.outlines.map(outline => read_section(outline, page, gathered, legend))
   Score { legend, sections, order: plan.order }
 }
@@ -134,60 +135,6 @@ spec fn is_read_from(
     and every each in [section.first, section.second] + section.others {
       is_as_typed(written(each), typed_places(typed, each.name, gathered), gathered)
     }
-}
-
-// A sign has the marks that are typed onto it and those that are stacked on it, and no others. Only
-// a note has dots. A bar line is no sign, and has no marks to lose.
-spec fn is_gathered(glyph: Glyph, found: Sign?, page: [Line], legend: Legend) -> Bool {
-  place = glyph.place
-  sign = found else return legend.in_row.get(glyph.char) == :bar and glyph.marks.is_empty()
-  is_note = sign.meaning == :note
-  sign.char == glyph.char
-    and legend.in_row.get(glyph.char) == sign.meaning
-    and sign.meaning != :bar
-    and sign.high
-      == signs.high_marks(glyph) + (if is_note { dots.typed_above(place, page, legend) } else { 0 })
-    and sign.low
-      == signs.low_marks(glyph) + (if is_note { dots.typed_below(place, page, legend) } else { 0 })
-    and (is_note or sign.high + sign.low == 0)
-    and sign.overlines
-      == signs.overline_marks(glyph) + overlines.typed_above(place.line, place.column, page, legend)
-}
-
-spec fn is_well_stacked(line: Line, legend: Legend) -> Bool {
-  :stacked(glyphs) = line else return true
-  every glyph in glyphs {
-    (legend.high + legend.low + legend.overline).has(glyph.char) and glyph.marks.is_empty()
-  }
-}
-
-// Finds the signs of the parts' rows, and counts the dots and overlines of each.
-fn gather(page: [Line], legend: Legend) -> Signs {
-  proved require lines.is_laid_out(page)
-  claim if succeeds {
-    every line in page {
-      if line is :row(_, glyphs) {
-        every glyph in glyphs { is_gathered(glyph, result.get(glyph.place), page, legend) }
-      }
-    }
-  }
-
-  claim if succeeds { dots.each_has_one_note(page, result, legend) }
-  claim if succeeds { dots.are_clear_of_comments(page, legend) }
-  claim if succeeds { dots.are_clear_of_overlines(page, result, legend) }
-
-  // Nothing between the rows is passed over, such as a dot that the legend doesn't have.
-  claim if succeeds {
-    every line in page { is_well_stacked(line, legend) }
-  }
-
-  var gathered = signs.read(page, legend)
-  check_stacked_lines(page, legend)
-  overlines.gather(edit gathered, page, legend)
-  dots.gather(edit gathered, page, legend)
-  dots.check_beside_comments(page, legend)
-  dots.check_above_overlines(page, gathered, legend)
-  gathered
 }
 
 // The pair is the one that the legend names, and each other name that begins a row has one part.
@@ -295,27 +242,6 @@ fn is_player(name: Str, legend: Legend) -> Bool {
 fn player(parts: [Part], name: Str) -> Part {
   parts.first_where(each => each.name == name)
     else fail mistake.anywhere("the pair names {name}, but no row begins with \"{name}:\"")
-}
-
-fn check_stacked_lines(page: [Line], legend: Legend) {
-  claim succeeds == every line in page { is_well_stacked(line, legend) }
-
-  for line in page {
-    :stacked(glyphs) = line else continue
-    for glyph in glyphs {
-      if not legend.is_stacked(glyph.char) {
-        fail mistake.at(
-          glyph.place,
-          "the legend has no octave dot or overline \"{glyph.char}\". "
-            + "A row of notes begins with its part's name and a colon",
-        )
-      }
-
-      if not glyph.marks.is_empty() {
-        fail mistake.at(glyph.place, "a combining mark can only go on a sign in a part's row")
-      }
-    }
-  }
 }
 
 // `page` may be a stretch of the score, which begins on `first_line`.

@@ -58,6 +58,35 @@ test "a dot may be near a comment, if it can't be taken for another row's" {
   expect timed_notes("1/2", ["#", "   _", "   .", "a: 1", "#", "b: .\u{305}"]) == "a: 1^@1; b: "
 }
 
+// Some lines with a mistake, and a part of its refusal, in the order that they're looked for.
+const mistakes: List<(Text, Text)> = [
+  ("x y: 1", "must be one word"),
+  ("tempo = 90", "a legend has no"),
+  ("order = x", "has no sections"),
+  ("o: 1", "looks like the legend's dots"),
+  ("A: 1", "only in case"),
+  ("c: 4", "has no note, rest, hold, gong or bar"),
+  ("   ?", "has no octave dot or overline"),
+  ("   _", "has no sign under it"),
+  ("   .", "belongs to no note"),
+  ("#\n   .\nd: 1", "touches a comment's line"),
+  ("e: 1\n   .\n   _\nf: 1 1\u{305}", "would lower the note above it"),
+  ("   .\ng: 1\n   .", "both above and below"),
+  ("h: 1 1", "lasts 2 beats"),
+]
+
+test "which of two mistakes is reported goes by their kinds, and not by which is higher" {
+  sound = "cycle=1\npair=a b\nnotes=1\nhigh=. o\nlow=.\noverline=_\na: 1\nb: 1"
+  at = each(0..mistakes.size)
+  (first, reason) = mistakes[at]
+  for (later, _) in mistakes[at + 1..] {
+    for music in ["{first}\n\n{later}", "{later}\n\n{first}"] {
+      message = read("{sound}\n\n{music}").legend.first_player catch e { e.message }
+      expect message.contains(reason)
+    }
+  }
+}
+
 // Reads a piece whose legend has a cycle of 2.
 fn sectioned(music: [Str]) -> Text {
   score = samples.score_of("2", music) catch e { return e.text() }
