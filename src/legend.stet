@@ -24,6 +24,8 @@ pub data Legend {
   overline: List<Char>,
 }
 
+pub fn Legend.is_player(self, name: Str) -> Bool { name == @first_player or name == @second_player }
+
 pub fn Legend.is_stacked(self, sign: Char) -> Bool {
   @high.has(sign) or @low.has(sign) or @overline.has(sign)
 }

@@ -9,7 +9,8 @@ import ./mistake
 import ./notes
 import ./part { Action, Part }
 import ./pitch { Pitch }
-import ./score { Score, Section }
+import ./score { Score }
+import ./section { Section }
 import ./staff { Row, Symbol }
 
 // Lists each note as it was read, so that the composer can see where a dot or an overline went.

@@ -3,7 +3,8 @@ import ./beats
 import ./legend { Legend }
 import ./lines { Line }
 import ./part { Part }
-import ./score { Score, Section }
+import ./score { Score }
+import ./section { Section }
 import ./signs { Signs }
 
 // This goes after a test's music, so that the music begins on line 1.

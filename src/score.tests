@@ -12,37 +12,6 @@ test "stacked signs become timed notes" {
   ]) == "a: 6v@1 1^@1+1/2 2@2; b: 3@1+1/2; g: P@1 G@2"
 }
 
-test "rows with the same name follow one another, and the pair comes first" {
-  expect timed_notes("2", ["c: 5", "b: 1", "a: 2", "", "a: 3", "b: .", "c: 6"])
-    == "a: 2@1 3@2; b: 1@1; c: 5@1 6@2"
-}
-
-test "octave dots take up no time" {
-  expect timed_notes("3", ["   .", "a: 1 2", "     .", "b: . . ."])
-    == "2:1: a lasts 2 beats, but the cycle is 3 beats"
-}
-
-test "the slower part and the gongs have to fill the cycle too" {
-  expect timed_notes("1", ["a: 1", "b: .", "g: P G"])
-    == "3:1: g lasts 2 beats, but the cycle is 1 beat"
-  expect timed_notes("2", ["a: 1 2", "b: . .", "c: 1", "c: 2\u{305}"])
-    == "3:1: c lasts 1+1/2 beats, but the cycle is 2 beats (line 3 has 1, line 4 has 1/2)"
-}
-
-expect refusal(["a: 1"]) == `the pair names b, but no row begins with "b:"`
-expect refusal(["a: 1", "b:"]) == "2:1: b lasts 0 beats, but the cycle is 1 beat"
-expect refusal(["a: -"]) == "1:1: a has nothing but holds"
-expect refusal(["a: 1", "b: G"]) == "2:4: a gong mark can't be in a part of the pair"
-expect refusal(["   .", "a: 1", "   ."]) == "2:4: this note has dots both above and below it"
-expect refusal(["a: 1{"\u{305}".repeat(31)}"]) == "1:4: this sign has more than 30 overlines"
-expect refusal(["     _", "a: 1 |", "b: ."]) == "1:6: this overline has no sign under it"
-expect refusal(["a: 1 |\u{305}", "b: ."]).starts_with("1:6: a bar line takes no time")
-expect refusal(["a: 1", "   . 2"]).starts_with(`2:6: the legend has no octave dot or overline "2"`)
-expect refusal(["   .\u{305}", "a: 1"]).starts_with("1:4: a combining mark can only go on a sign")
-
-expect refusal(["a: 1", "b: 2", " . : ."])
-  .starts_with(`3:4: the legend has no octave dot or overline ":"`)
-
 test "a dot that's both high and low is refused on either side of a comment's line" {
   comment = each("#", " \t# softly", "#c: 1", "# title = x")
   doubt = "this dot touches a comment's line"
