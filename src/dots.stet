@@ -1,10 +1,11 @@
 // Gives each octave dot that's typed above or below a row to the one note that it touches.
+// doubts.stet then refuses those that may have been meant for another note.
 part proofs/dots
 
 import ./legend { Legend }
 import ./lines { Line }
 import ./mistake { Place }
-import ./signs { Sign, Signs }
+import ./signs { Sign, Signs, has_note }
 
 // Like dots that stand directly on top of one another. They all go to the same note.
 data Stack { char: Char, top: Place, height: Size }
@@ -14,7 +15,7 @@ fn Stack.over(self) -> Place { Place { ..@top, line: @top.line - 1 } }
 fn Stack.under(self) -> Place { Place { ..@top, line: @top.line + @height } }
 
 // Returns the octave dot that's typed here. A row has none, whatever its rests look like.
-spec fn dot_at(line: Int, column: Int, page: [Line], legend: Legend) -> Char? {
+pub spec fn dot_at(line: Int, column: Int, page: [Line], legend: Legend) -> Char? {
   if line < 1 or line > page.size { return none }
   :stacked(glyphs) = page[line - 1] else return none
   glyph = try glyphs.first_where(each => each.place.column == column)
@@ -317,117 +318,4 @@ fn attach(edit signs: Signs, stack: Stack, legend: Legend) {
   owner = if lowers { stack.over() } else { stack.under() }
   edit note = signs.get(owner) else panic("a note was just found there")
   if lowers { note.low += stack.height } else { note.high += stack.height }
-}
-
-fn has_note(signs: Signs, place: Place) -> Bool { signs.get(place)?.meaning == :note }
-
-spec fn is_two_way(line: Int, column: Int, page: [Line], legend: Legend) -> Bool {
-  dot_at(line, column, page, legend) is some(char)
-    and legend.high.has(char)
-    and legend.low.has(char)
-}
-
-spec fn is_comment(line: Int, page: [Line]) -> Bool {
-  1 <= line <= page.size and page[line - 1] is :comment
-}
-
-pub spec fn are_clear_of_comments(page: [Line], legend: Legend) -> Bool {
-  every line: Int, column: Int {
-    if is_two_way(line, column, page, legend) {
-      not is_comment(line - 1, page) and not is_comment(line + 1, page)
-    }
-  }
-}
-
-// A comment may be the dot's own row, or stand between the two. The dot would then go to the row on
-// its other side.
-pub fn check_beside_comments(page: [Line], legend: Legend) {
-  proved require lines.is_laid_out(page)
-  claim succeeds == are_clear_of_comments(page, legend)
-
-  for index, line in page {
-    :stacked(glyphs) = line else continue
-    if page.get(index - 1) != :comment and page.get(index + 1) != :comment { continue }
-    if glyphs.first_where(glyph => legend.is_high_and_low(glyph.char)) is some(dot) {
-      prove is_two_way(index + 1, dot.place.column, page, legend)
-      fail mistake.at(
-        dot.place,
-        "this dot touches a comment's line, which may have parted it from its row. "
-          + "If so, move the comment, or comment out the dot too. "
-          + "If not, put a blank line between the dot and the comment",
-      )
-    }
-  }
-}
-
-// Only stacked lines come between this line and the row, and one of them has an overline.
-spec fn is_overlined_to(line: Int, row: Int, page: [Line], legend: Legend) -> Bool {
-  1 <= line < row
-    and lines.is_row(row, page)
-    and (every between in line..row - 1 { page[between] is :stacked(_) })
-    and any between in line..row - 1 {
-      page[between] is :stacked(glyphs) and any glyph in glyphs { legend.overline.has(glyph.char) }
-    }
-}
-
-spec fn is_over_overline(dot: Place, page: [Line], signs: Signs, legend: Legend) -> Bool {
-  is_two_way(dot.line, dot.column, page, legend)
-    and has_note(signs, Place { ..dot, line: dot.line - 1 })
-    and any row in 1..=page.size {
-      is_overlined_to(dot.line, row, page, legend) and has_note(signs, Place { ..dot, line: row })
-    }
-}
-
-pub spec fn are_clear_of_overlines(page: [Line], signs: Signs, legend: Legend) -> Bool {
-  every dot: Place { not is_over_overline(dot, page, signs, legend) }
-}
-
-// A high dot that's typed above its overline by mistake would go to the note above it.
-pub fn check_above_overlines(page: [Line], signs: Signs, legend: Legend) {
-  proved require lines.is_laid_out(page)
-  proved require every place, _ in signs { lines.is_row(place.line, page) }
-  claim succeeds == are_clear_of_overlines(page, signs, legend)
-
-  for index, line in page {
-    invariant every dot: Place {
-      if dot.line <= index { not is_over_overline(dot, page, signs, legend) }
-    }
-
-    :stacked(glyphs) = line else continue
-    if page.get(index - 1) is not some(:row(_, _)) { continue }
-    next_row = overlined_row_below(index + 1, page, legend) else continue
-    for dot in glyphs {
-      if legend.is_high_and_low(dot.char)
-          and has_note(signs, Place { ..dot.place, line: index })
-          and has_note(signs, Place { ..dot.place, line: next_row }) {
-        prove is_over_overline(dot.place, page, signs, legend)
-        fail mistake.at(
-          dot.place,
-          "this dot would lower the note above it, but may be meant for the one under the overline. "
-            + "Put a blank line under a low dot, or move a high dot under the overlines",
-        )
-      }
-    }
-  }
-}
-
-// Returns the next row's line, if only stacked lines lead down to it, and one has an overline.
-fn overlined_row_below(line: Size, page: [Line], legend: Legend) -> Int? {
-  proved require 1 <= line <= page.size
-  claim every row: Int { (result == row) == is_overlined_to(line, row, page, legend) }
-
-  var has_overline = false
-  for index in line..page.size {
-    invariant has_overline == any between in line..index {
-      page[between] is :stacked(glyphs) and any glyph in glyphs { legend.overline.has(glyph.char) }
-    }
-
-    :stacked(glyphs) = page[index] else {
-      return if has_overline and page[index] is :row(_, _) { index + 1 } else { none }
-    }
-
-    if glyphs.any(glyph => legend.overline.has(glyph.char)) { has_overline = true }
-  }
-
-  none
 }

@@ -1,6 +1,7 @@
 // Gives the signs in the rows the marks that are stacked above and below them, and refuses any mark
 // that can't be placed for certain.
 import ./dots
+import ./doubts
 import ./legend { Legend }
 import ./lines { Glyph, Line }
 import ./mistake
@@ -20,8 +21,8 @@ pub fn gather(page: [Line], legend: Legend) -> Signs {
   }
 
   claim if succeeds { dots.each_has_one_note(page, result, legend) }
-  claim if succeeds { dots.are_clear_of_comments(page, legend) }
-  claim if succeeds { dots.are_clear_of_overlines(page, result, legend) }
+  claim if succeeds { doubts.are_clear_of_comments(page, legend) }
+  claim if succeeds { doubts.are_clear_of_overlines(page, result, legend) }
 
   // Nothing between the rows is passed over, such as a dot that the legend doesn't have.
   claim if succeeds {
@@ -32,8 +33,7 @@ pub fn gather(page: [Line], legend: Legend) -> Signs {
   check_stacked_lines(page, legend)
   overlines.gather(edit gathered, page, legend)
   dots.gather(edit gathered, page, legend)
-  dots.check_beside_comments(page, legend)
-  dots.check_above_overlines(page, gathered, legend)
+  doubts.check(page, gathered, legend)
   gathered
 }
 

@@ -1,5 +1,7 @@
 // What the tests of several modules share.
 import ./beats
+import ./dots
+import ./doubts
 import ./legend { Legend }
 import ./lines { Line }
 import ./part { Part }
@@ -33,6 +35,15 @@ pub fn described(signs: Signs) -> Text {
       "{sign.char}{"^".repeat(sign.high)}{"v".repeat(sign.low)}{"/".repeat(sign.overlines)}"
     })
     .join(" ")
+}
+
+// Writes the signs with the dots that they get, or else the refusal.
+pub fn dotted(music: [Str]) -> Text {
+  (page_lines, legend) = page(music.join("\n"))
+  var found = signs.read(page_lines, legend)
+  dots.gather(edit found, page_lines, legend) catch e { return e.text() }
+  doubts.check(page_lines, found, legend) catch e { return e.text() }
+  described(found)
 }
 
 // Reads a score whose pair is a and b.

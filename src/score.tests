@@ -1,4 +1,4 @@
-import ./samples { refusal, strikes, timed_notes }
+import ./samples { strikes, timed_notes }
 
 test "stacked signs become timed notes" {
   expect timed_notes("2", [
@@ -10,21 +10,6 @@ test "stacked signs become timed notes" {
     "b: . 3     -",
     "g: P       G",
   ]) == "a: 6v@1 1^@1+1/2 2@2; b: 3@1+1/2; g: P@1 G@2"
-}
-
-test "a dot that's both high and low is refused on either side of a comment's line" {
-  comment = each("#", " \t# softly", "#c: 1", "# title = x")
-  doubt = "this dot touches a comment's line"
-  expect refusal([comment, "   .", "a: 1", "b: ."]).starts_with("2:4: {doubt}")
-  expect refusal(["b: .", "a: 1", "   .", "   .", comment]).starts_with("4:4: {doubt}")
-  expect refusal([comment, "   ' .", "a: 1 2", "b: ."]).starts_with("2:6: {doubt}")
-}
-
-test "a dot may be near a comment, if it can't be taken for another row's" {
-  expect timed_notes("1", ["#", "", "   .", "a: 1", "b: 2", "   .", " ", "#"]) == "a: 1^@1; b: 2v@1"
-  expect timed_notes("1", ["#", "   '", "a: 1", "b: 2", "   ,", "#"]) == "a: 1^@1; b: 2v@1"
-  expect timed_notes("1", ["   .#", "a: 1 # x", "b: 2#", "   . # y"]) == "a: 1^@1; b: 2v@1"
-  expect timed_notes("1/2", ["#", "   _", "   .", "a: 1", "#", "b: .\u{305}"]) == "a: 1^@1; b: "
 }
 
 // Some lines with a mistake, and a part of its refusal, in the order that they're looked for.

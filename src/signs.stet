@@ -10,6 +10,8 @@ pub data Sign { char: Char, meaning: Meaning, high: Size = 0, low: Size = 0, ove
 // Every sign that takes up time. Bar lines are only for the eye, and are left out.
 pub type Signs = Map<Place, Sign>
 
+pub fn has_note(signs: Signs, place: Place) -> Bool { signs.get(place)?.meaning == :note }
+
 pub const combining_overline: Char = '\u{305}'
 const combining_macron: Char = '\u{304}'
 const combining_double_overline: Char = '\u{33f}'

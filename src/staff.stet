@@ -1,6 +1,7 @@
 // Draws rows of number notation, with their dots and overlines, in the composer's own signs.
 import unicode
 import ./beats { Cycle, Overlines, Ticks, ticks_per_beat }
+import ./doubts
 import ./grid { System }
 import ./legend { Legend, Meaning }
 import ./part { Action }
@@ -14,6 +15,9 @@ pub data Row { label: Text, symbols: List<Symbol> }
 
 // Some text, and its offset from the start of the music.
 data Ink { offset: Size, text: Text }
+
+// The lines that go above and below a row.
+data Stacked { overlines: List<List<Ink>>, high: List<List<Ink>>, low: List<List<Ink>> }
 
 const ruler_label = "beat"
 
@@ -67,38 +71,54 @@ fn draw_system(rows: [Row], system: System, margin: Size, legend: Legend) -> Tex
     symbols = row.symbols[from..to]
     if symbols.is_empty() { continue }
 
-    strokes = overline_lines(symbols, system, legend.overline.first())
-    high = dot_lines(symbols, system, legend.high.first(), direction: 1)
-    low = dot_lines(symbols, system, legend.low.first(), direction: -1)
-
-    // A dot that stood between two rows with nothing to fence it off could be either's. An overline
-    // is fence enough, unless there's a note under it in the dot's column.
-    is_in_doubt = if strokes.is_empty() {
-      not dots_above.is_empty() or not high.is_empty()
-    } else {
-      could_raise(dots_above, symbols, system, legend)
+    stacked = stacked_lines(symbols, system, legend)
+    if follows_row and needs_blank_line(dots_above, stacked, symbols, system, legend) {
+      text.add("\n")
     }
 
-    if follows_row and is_in_doubt { text.add("\n") }
-
-    for inks in strokes + high.reversed() { text.add(line("", inks, margin)) }
+    for inks in stacked.overlines { text.add(line("", inks, margin)) }
+    for inks in reverse stacked.high { text.add(line("", inks, margin)) }
     heads =
       symbols.map(each => Ink { offset: column(system, each.start), text: head(each, legend) })
     text.add(line(row.label, heads, margin))
-    for inks in low { text.add(line("", inks, margin)) }
+    for inks in stacked.low { text.add(line("", inks, margin)) }
     follows_row = true
-    dots_above = low.first() else []
+    dots_above = stacked.low.first() else []
   }
 
   text
 }
 
-// Says whether one of these low dots could pass for a high dot of the note in its column below.
-fn could_raise(dots: [Ink], below: [Symbol], system: System, legend: Legend) -> Bool {
+fn stacked_lines(symbols: [Symbol], system: System, legend: Legend) -> Stacked {
+  Stacked {
+    overlines: overline_lines(symbols, system, legend.overline.first()),
+    high: dot_lines(symbols, system, legend.high.first(), direction: 1),
+    low: dot_lines(symbols, system, legend.low.first(), direction: -1),
+  }
+}
+
+// Says whether a row has to be parted from the one above it, whose low dots are `dots_above`.
+// Printed music has to read back, so this must agree with what dots.stet and doubts.stet refuse.
+// report.tests reads it back, with and without each blank line above an overline.
+fn needs_blank_line(
+  dots_above: [Ink],
+  stacked: Stacked,
+  symbols: [Symbol],
+  system: System,
+  legend: Legend,
+) -> Bool {
+  // A dot that stood between two rows with nothing to fence it off could be either's.
+  if stacked.overlines.is_empty() {
+    return not dots_above.is_empty() or not stacked.high.is_empty()
+  }
+
+  // An overline is fence enough, unless a dot above it could raise a note of this row.
+  if dots_above.is_empty() { return false }
   dot = legend.low.first() else return false
-  offsets = Set.of(dots.map(ink => ink.offset))
-  legend.is_high_and_low(dot) and below.any(each => {
-    legend.in_row.get(each.pitch.sign) == :note and offsets.has(column(system, each.start))
+  offsets = Set.of(dots_above.map(ink => ink.offset))
+  symbols.any(each => {
+    doubts.could_raise(dot, legend.in_row.get(each.pitch.sign), legend)
+      and offsets.has(column(system, each.start))
   })
 }
 
