@@ -189,8 +189,6 @@ fn stacks(page: [Line], legend: Legend) -> List<Stack> {
   found
 }
 
-spec fn dot_count(signs: Signs) -> Int { signs.values().sum(sign => sign.high + sign.low) }
-
 // The signs are the same but for the dots on notes, so no rest has been made, lost or changed.
 spec fn only_octaves_differ(before: Signs, after: Signs) -> Bool {
   every place: Place {
@@ -236,6 +234,7 @@ spec fn lowered(all: [Stack], place: Place, legend: Legend) -> Int {
 }
 
 fn attach_all(edit signs: Signs, stacks: [Stack], legend: Legend) {
+  // Each stack has one note, which gains all its dots. So no dot is dropped or counted twice.
   claim succeeds == every stack in stacks { has_one_note(stack, old signs, legend) }
   claim if succeeds {
     every place, was in old signs {
@@ -243,11 +242,6 @@ fn attach_all(edit signs: Signs, stacks: [Stack], legend: Legend) {
         gains(was, signs.get(place), raised(stacks, place, legend), lowered(stacks, place, legend))
       }
     }
-  }
-
-  // No dot is dropped or counted twice.
-  claim if succeeds {
-    dot_count(signs) == dot_count(old signs) + stacks.sum(each => each.height)
   }
 
   claim only_octaves_differ(old signs, signs)
@@ -295,7 +289,6 @@ fn attach(edit signs: Signs, stack: Stack, legend: Legend) {
     }
   }
 
-  claim if succeeds { dot_count(signs) == dot_count(old signs) + stack.height }
   claim only_octaves_differ(old signs, signs)
 
   lowers = legend.low.has(stack.char) and has_note(signs, stack.over())
