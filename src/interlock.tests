@@ -3,21 +3,21 @@ import ./samples
 fn found(cycle: Str, music: [Str]) -> List<Text> {
   score = samples.score_of(cycle, music)
   section = samples.only_section(score)
-  findings(section.first, section.second, score.legend.together).map(finding => {
-    what = match finding.trouble {
+  incidents(section.first, section.second, score.legend.together).map(incident => {
+    what = match incident.trouble {
       :hole => "hole"
       :clash(first, second) => "{first.text()}+{second.text()}"
     }
 
-    "{what} from {beats.position(finding.start)} to {beats.position(finding.end)}"
+    "{what} from {beats.position(incident.start)} to {beats.position(incident.end)}"
   })
 }
 
-test "players who fill each other's gaps have no findings" {
+test "players who fill each other's gaps have no incidents" {
   expect found("4", ["a: 1 . 2 -", "b: . 3 . .", "c: 6 6 6 6"]).is_empty()
 }
 
-test "a hole is one finding, and the slower part doesn't fill it" {
+test "a hole is one incident, and the slower part doesn't fill it" {
   expect found("4", ["a: 1 . - .", "b: . . . 3", "c: 6 6 6 6"]) == ["hole from 2 to 4"]
 }
 
@@ -38,6 +38,6 @@ test "a note that's still ringing counts, even from the end of the cycle" {
   expect found("2", ["   ___", "a: . 2 .", "b: -   5"]) == ["2+5 from 1+1/2 to 2"]
 }
 
-test "a clash that's held is one finding, and one that's struck again is two" {
+test "a clash that's held is one incident, and one that's struck again is two" {
   expect found("3", ["a: 1 - -", "b: 2 - 2"]) == ["1+2 from 1 to 3", "1+2 from 3 to 4"]
 }

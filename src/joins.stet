@@ -1,5 +1,5 @@
 // Checks each section for every way that it's entered, since a hold may carry a note into it.
-import ./interlock { Finding }
+import ./findings { Finding }
 import ./order { Entrance }
 import ./score { Score, is_entered }
 
@@ -23,7 +23,7 @@ pub fn check(score: Score) -> List<List<Listed>> {
   // At each playing, the rows that apply to it are just its findings.
   claim every section in 0..result.size, entrance: Entrance {
     if is_entered(score, section, entrance) {
-      tells(result[section], entrance, findings(score, section, entrance))
+      tells(result[section], entrance, findings_in(score, section, entrance))
     }
   }
 
@@ -41,7 +41,7 @@ pub fn check(score: Score) -> List<List<Listed>> {
     invariant rows.size == section
     invariant every done in 0..section, entrance: Entrance {
       if is_entered(score, done, entrance) {
-        tells(rows[done], entrance, findings(score, done, entrance))
+        tells(rows[done], entrance, findings_in(score, done, entrance))
       }
     }
 
@@ -53,17 +53,20 @@ pub fn check(score: Score) -> List<List<Listed>> {
   rows
 }
 
-fn findings(score: Score, section: Size, entrance: Entrance) -> List<Finding> {
+fn findings_in(score: Score, section: Size, entrance: Entrance) -> List<Finding> {
   claim if score.pair(section, entrance) returns pair {
-    result == interlock.folded_findings(pair.0, pair.1, score.legend.together)
+    result == findings.of_pair(pair.0, pair.1, score.legend.together)
   }
 
   (first, second) = score.pair(section, entrance)
-  interlock.folded_findings(first, second, score.legend.together)
+  findings.of_pair(first, second, score.legend.together)
 }
 
 fn in_section(score: Score, section: Size, entrances: [Entrance]) -> List<Listed> {
-  claim every entrance in entrances { tells(result, entrance, findings(score, section, entrance)) }
+  claim every entrance in entrances {
+    tells(result, entrance, findings_in(score, section, entrance))
+  }
+
   claim every row in result {
     any entrance in entrances { applies(row, entrance) }
   }
@@ -71,14 +74,14 @@ fn in_section(score: Score, section: Size, entrances: [Entrance]) -> List<Listed
   var heard = Heard()
   for at, entrance in entrances {
     invariant every done in entrances[..at], finding: Finding {
-      is_heard_from(heard, finding, done) == findings(score, section, done).has(finding)
+      is_heard_from(heard, finding, done) == findings_in(score, section, done).has(finding)
     }
 
     invariant every _, ways in heard {
       ways.size > 0 and every way in ways { entrances[..at].has(way) }
     }
 
-    add(edit heard, findings(score, section, entrance), entrance)
+    add(edit heard, findings_in(score, section, entrance), entrance)
   }
 
   rows = in_order(rows_of(heard, entrances))

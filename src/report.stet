@@ -1,7 +1,7 @@
 // The reports that the command prints.
 import unicode
 import ./beats { Ticks }
-import ./interlock { Finding }
+import ./interlock { Incident }
 import ./joins { Listed }
 import ./legend { Legend }
 import ./melody { Step }
@@ -130,9 +130,9 @@ pub fn combined_melody(score: Score, width: Int) -> Text {
   music = by_section(score, (index, others) => {
     entrance = entrances[index].keys()[0]
     (first, second) = score.pair(index, entrance)
-    findings = interlock.findings(first, second, legend.together)
+    incidents = interlock.incidents(first, second, legend.together)
     under = others.map(other => as_written(other, legend))
-    staff.draw(melody_rows(first, second, findings, legend) + under, first.cycle, legend, width)
+    staff.draw(melody_rows(first, second, incidents, legend) + under, first.cycle, legend, width)
   })
 
   (first_mark, second_mark) = player_marks(legend.first_player, legend.second_player)
@@ -142,11 +142,11 @@ pub fn combined_melody(score: Score, width: Int) -> Text {
   "Combined melody\n{key}\n{music}"
 }
 
-// Returns the melody, with who plays each note and where the findings are.
+// Returns the melody, with who plays each note and where each hole and each stroke of a clash is.
 fn melody_rows(
   first_part: Part,
   second_part: Part,
-  findings: [Finding],
+  incidents: [Incident],
   legend: Legend,
 ) -> List<Row> {
   steps = melody.combine(first_part, second_part)
@@ -165,7 +165,7 @@ fn melody_rows(
     }
   }
 
-  troubles = findings.map(each => {
+  troubles = incidents.map(each => {
     mark(each.start, if each.trouble == :hole { hole_mark } else { clash_mark })
   })
 
