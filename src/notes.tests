@@ -1,9 +1,18 @@
 import ./samples
 
-fn notes_of(name: Str, music: [Str]) -> List<Text> {
-  by_part(samples.score_of("2", music))[name].map(note => {
+fn notes_of(name: Str, music: [Str], cycle: Str = "2") -> List<Text> {
+  by_part(samples.score_of(cycle, music))[name].map(note => {
     "{note.pitch.text()} at {beats.position(note.start)} for {beats.fraction(note.end - note.start)}"
   })
+}
+
+test "a note rings through its holds, and over the end of the cycle" {
+  expect notes_of("a", ["   ___", "a: - 3 5 -", "b: . . ."], cycle: "3")
+    == ["3 at 1+1/2 for 1/2", "5 at 2 for 2+1/2"]
+}
+
+test "a note doesn't ring over the end of the cycle if a rest has ended it" {
+  expect notes_of("a", ["a: - 3 .", "b: . . ."], cycle: "3") == ["3 at 2 for 1"]
 }
 
 const held = "section = x\na: - 1\nb: . .\nc: - 5"

@@ -127,16 +127,9 @@ pub fn Part.after(self, carried: Pitch?) -> Part {
   Part { name: @name, cycle: @cycle, cells }
 }
 
-// Returns how long a cell lasts together with the holds after it, even past the cycle's end.
-pub fn Part.ringing_time(self, index: Size) -> Ticks {
-  require index < @cells.size
-
-  var total = 0
-  for ahead in 0..@cells.size {
-    cell = @cells[(index + ahead) % @cells.size]
-    if ahead > 0 and cell.written.action != :hold { break }
-    total += cell.end - cell.start
-  }
-
-  total
+// Returns the holds that the part begins with, which carry on whatever came before it.
+pub fn Part.opening_holds(self) -> [Cell] {
+  end = @cells.find_where(cell => cell.written.action != :hold)
+    else panic("a part has more than holds")
+  @cells[..end]
 }

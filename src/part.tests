@@ -41,10 +41,3 @@ test "a part is refused if it's off by the shortest sign" {
   expect Part("a", [written(:rest), shortest], beat + 1).cells.size == 2
   expect Part("a", [], beat) fails :wrong_length(0)
 }
-
-test "a note rings through its holds, and over the end of the cycle" {
-  signs = [written(:hold, 1), written(:strike(three), 1), written(:strike(five)), written(:hold)]
-  part = Part("a", signs, 3 * beat)
-  expect beats.fraction(part.ringing_time(1)) == "1/2"
-  expect beats.fraction(part.ringing_time(2)) == "2+1/2"
-}
