@@ -1,4 +1,5 @@
-// The form of a piece: which lines belong to each section, and the order that they're played in.
+// The form of a score: whether it loops, or else which lines belong to each section, and the order
+// that they're played in.
 import unicode
 import ./beats { Cycle }
 import ./legend { Entry, Key, Legend, cycle_rule, find }
@@ -13,12 +14,12 @@ fn Outline.place(self) -> Place { Place { line: @start + 1, column: 1 } }
 
 // Says which section a mistake is in. One that has no place gets the section's first line.
 pub fn Outline.locate(self, found: Mistake) -> Mistake {
-  if @name.is_empty() { return found }
   mistake.at(found.place else @place(), "in section {@name}, {found.message}")
 }
 
-// A score with no section lines is one section with no name. It has no order, since it loops.
-pub data Form { outlines: List<Outline>, order: Order? }
+// A score with no section lines is one cycle, which loops. It has no order and no section's name.
+// Any other is a piece, which is played through once.
+pub type Form = looped(Cycle) | piece(outlines: List<Outline>, order: Order)
 
 spec fn is_heading(line: Line) -> Bool { line is :entry(entry) and entry.key == "section" }
 
@@ -36,39 +37,50 @@ spec fn are_the_sections(all: [Outline], page: [Line]) -> Bool {
     }
 }
 
+// Every section is played, so none escapes the check.
+spec fn plays_them_all(played: Order, outlines: [Outline]) -> Bool {
+  every section in 0..outlines.size {
+    any run in played.runs { run.section == section }
+  }
+}
+
+// No row is left outside the sections.
+spec fn is_the_piece(outlines: [Outline], played: Order, page: [Line]) -> Bool {
+  outlines.size > 0
+    and are_the_sections(outlines, page)
+    and (every index, line in page {
+      if line is :row(_, _) { outlines[0].start <= index }
+    })
+    and plays_them_all(played, outlines)
+}
+
 pub fn read(page: [Line], legend: Legend) -> Form {
-  claim if succeeds and result.order is none {
-    (every line in page { not is_heading(line) })
-      and result.outlines is [only]
-      and only.start == 0
-      and only.end == page.size
-      and legend.cycle == only.cycle
-  }
-
-  // No row is left outside the sections.
-  claim if succeeds and result.order is not none {
-    result.outlines.size > 0
-      and are_the_sections(result.outlines, page)
-      and every index, line in page {
-        if line is :row(_, _) { result.outlines[0].start <= index }
-      }
-  }
-
-  // Every section is played, so none escapes the check.
-  claim if succeeds and result.order is some(whole) {
-    every section in 0..result.outlines.size {
-      any run in whole.runs { run.section == section }
+  proved require (legend.cycles is :single(_)) == every line in page { not is_heading(line) }
+  claim if succeeds {
+    match result {
+      :looped(cycle) => legend.cycles == :single(cycle)
+        and every line in page { not is_heading(line) }
+      :piece(outlines, played) => is_the_piece(outlines, played, page)
     }
   }
 
-  outlines = named_outlines(page, legend)
   order_line = find(lines.entries(page), :order)
-  if outlines.is_empty() {
-    if order_line is some(entry) { fail without_sections(entry) }
-    cycle = legend.cycle else panic("a legend with no sections has a cycle")
-    return Form { outlines: [Outline { name: "", cycle, start: 0, end: page.size }], order: none }
+  match legend.cycles {
+    :single(cycle) => {
+      if order_line is some(entry) { fail without_sections(entry) }
+      :looped(cycle)
+    }
+    :by_section(shared_cycle) => read_piece(page, shared_cycle, order_line)
+  }
+}
+
+fn read_piece(page: [Line], shared_cycle: Cycle?, order_line: Entry?) -> Form {
+  proved require any line in page { is_heading(line) }
+  claim if succeeds {
+    result is :piece(outlines, played) and is_the_piece(outlines, played, page)
   }
 
+  outlines = read_outlines(page, shared_cycle)
   if page[..outlines[0].start].find_where(line => line is :row(_, _)) is some(index) {
     fail mistake.at(
       Place { line: index + 1, column: 1 },
@@ -78,10 +90,10 @@ pub fn read(page: [Line], legend: Legend) -> Form {
 
   played = if order_line is some(entry) { read_order(entry, outlines) } else { once_each(outlines) }
   check_length(played, outlines, order_line?.place)
-  Form { outlines, order: played }
+  :piece(outlines, played)
 }
 
-fn named_outlines(page: [Line], legend: Legend) -> List<Outline> {
+fn read_outlines(page: [Line], shared_cycle: Cycle?) -> List<Outline> {
   claim if succeeds { are_the_sections(result, page) }
 
   var found = List<Outline>(), names = Set<Text>()
@@ -100,7 +112,7 @@ fn named_outlines(page: [Line], legend: Legend) -> List<Outline> {
     :entry(entry) = line else continue
     if entry.key != Key.section.name { continue }
 
-    (name, cycle) = read_heading(entry, legend)
+    (name, cycle) = read_heading(entry, shared_cycle)
     if names.has(name) {
       fail mistake.at(entry.place, "two sections are named {name}")
     }
@@ -113,7 +125,7 @@ fn named_outlines(page: [Line], legend: Legend) -> List<Outline> {
   found
 }
 
-fn read_heading(entry: Entry, legend: Legend) -> (Text, Cycle) {
+fn read_heading(entry: Entry, shared_cycle: Cycle?) -> (Text, Cycle) {
   (name, rest) = unicode.split_prefix_where(entry.value, char => not char.is_space())
   if name.is_empty() { fail mistake.at(entry.place, "a section needs a name") }
   if name.has('*') {
@@ -121,11 +133,11 @@ fn read_heading(entry: Entry, legend: Legend) -> (Text, Cycle) {
   }
 
   if rest.is_empty() {
-    shared_cycle = legend.cycle else fail mistake.at(
+    cycle = shared_cycle else fail mistake.at(
       entry.place,
       "section {name} needs a cycle after its name, or the legend needs a line such as \"cycle = 8\"",
     )
-    return (name, shared_cycle)
+    return (name, cycle)
   }
 
   cycle = beats.parse_cycle(unicode.trim(rest)) else fail mistake.at(
@@ -143,6 +155,8 @@ fn once_each(outlines: [Outline]) -> Order {
 }
 
 fn read_order(entry: Entry, outlines: [Outline]) -> Order {
+  claim if succeeds { plays_them_all(result, outlines) }
+
   var numbers = Map<Text, Size>()
   for section, outline in outlines { numbers[outline.name] = section }
 

@@ -5,16 +5,22 @@ fn described(typed: [Str]) -> Text {
   page = lines.read(typed.join("\n"))
   legend = legend.read(lines.entries(page + lines.read(samples.signs_legend)))
   found = read(page, legend) catch e { return e.text() }
-  sections = found.outlines
+  match found {
+    :looped(cycle) => "a loop of {beats.fraction(cycle)}"
+    :piece(outlines, played) => described_piece(outlines, played)
+  }
+}
+
+fn described_piece(outlines: [Outline], played: Order) -> Text {
+  sections = outlines
     .map(each => "{each.name} {beats.fraction(each.cycle)} on {each.start + 1}-{each.end}")
     .join(", ")
-  played = found.order else return sections
   runs = played.runs.map(run => "{run.section}x{run.count}").join(" ")
   "{sections}; {played.words}; {runs}"
 }
 
-test "a score with no section lines is one section, with no name and no order" {
-  expect described(["a: 1", "cycle = 4", "b: 2"]) == " 4 on 1-3"
+test "a score with no section lines loops, with the legend's cycle" {
+  expect described(["a: 1", "cycle = 4", "b: 2"]) == "a loop of 4"
 }
 
 test "a section runs to the next one, and has its own cycle or the legend's" {

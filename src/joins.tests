@@ -13,7 +13,7 @@ fn listed(music: [Str]) -> List<Text> {
     when = match row.entrance {
       none => "always"
       some(:at_start) => "at the start"
-      some(:after(section)) => "after {score.sections[section].name}"
+      some(:after(section)) => "after {samples.section_name(score, section)}"
     }
 
     time = "from {beats.position(row.finding.start)} to {beats.position(row.finding.end)}"

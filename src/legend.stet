@@ -10,9 +10,13 @@ pub type Meaning = note | gong | rest | hold | bar
 // Two notes that may sound together.
 pub data Chord { one: Pitch, other: Pitch }
 
+// A score with no `section` line has a single cycle, which the legend has to give. In one with
+// sections, the legend may give a cycle for those that have none of their own.
+pub type Cycles = single(Cycle) | by_section(Cycle?)
+
 pub data Legend {
   title: Text,
-  cycle: Cycle?,  // Only a score with sections may leave it out.
+  cycles: Cycles,
   first_player: Text,
   second_player: Text,
   together: List<Chord>,
@@ -64,9 +68,12 @@ fn Key.meaning(self) -> Meaning? {
 }
 
 pub fn read(entries: [Entry]) -> Legend {
+  claim if succeeds {
+    (result.cycles is :single(_)) == (find(entries, :section) is none)
+  }
+
   check_keys(entries)
-  if find(entries, :section) is none { _ = required(entries, :cycle, "8") }
-  cycle = find(entries, :cycle).map(read_cycle)
+  cycles = read_cycles(entries)
   (first_player, second_player) = read_pair(required(entries, :pair, "polos sangsih"))
   _ = required(entries, :notes, "1 2 3 5 6")
   in_row = read_row_signs(entries)
@@ -81,7 +88,7 @@ pub fn read(entries: [Entry]) -> Legend {
   }
 
   title = find(entries, :title)?.value else ""
-  Legend { title, cycle, first_player, second_player, together, in_row, high, low, overline }
+  Legend { title, cycles, first_player, second_player, together, in_row, high, low, overline }
 }
 
 // Apart from `section`, only `together` may be given again, so that a long list can take several
@@ -126,6 +133,11 @@ fn required(entries: [Entry], key: Key, example: Str) -> Entry {
 
 pub const cycle_rule: Text = "the cycle must be a number of beats that halving can reach, "
   + "such as 8 or 7+1/2, above 0 and up to {beats.max_cycle_beats}"
+
+fn read_cycles(entries: [Entry]) -> Cycles {
+  if find(entries, :section) is none { return :single(read_cycle(required(entries, :cycle, "8"))) }
+  :by_section(find(entries, :cycle).map(read_cycle))
+}
 
 fn read_cycle(entry: Entry) -> Cycle {
   beats.parse_cycle(entry.value) else fail mistake.at(entry.place, cycle_rule)

@@ -17,7 +17,7 @@ fn refusal(text: Str) -> Text {
 
 test "a sign means nothing until the legend gives it" {
   legend = legend_of(needed)
-  expect legend.cycle == 8 * beats.ticks_per_beat
+  expect legend.cycles == :single(8 * beats.ticks_per_beat)
   expect (legend.first_player, legend.second_player) == ("polos", "sangsih")
   expect legend.in_row.keys() == "12356".char_list()
   expect legend.together.is_empty() and legend.high.is_empty() and legend.overline.is_empty()

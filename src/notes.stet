@@ -1,32 +1,39 @@
 // Each part's notes as they're played, with the time that each one rings for.
 import ./beats { Ticks }
 import ./mistake { Place }
-import ./part { Cell }
+import ./order { Order }
+import ./part { Cell, Part }
 import ./pitch { Pitch }
 import ./score { Score }
 
 pub data Note { pitch: Pitch, start: Ticks, end: Ticks, place: Place }
 
+pub type ByPart = Map<Text, List<Note>>
+
 // Returns the notes by the part's name, with the pair first. Time runs from the piece's start.
-pub fn by_part(score: Score) -> Map<Text, List<Note>> {
-  var found = Map.of(score.part_names().keys(), name => (name, List<Note>()))
-  order = score.order else {
-    // The cycle comes round again, so the holds at its start follow its last signs.
-    for part in score.sections[0].parts() {
-      play(edit found, part.name, part.cells, 0)
-      play(edit found, part.name, part.opening_holds(), part.cycle)
-    }
-
-    return found
+pub fn by_part(score: Score) -> ByPart {
+  match score.form {
+    :looped(_) => Map.of(score.sections[0].parts(), part => (part.name, in_loop(part)))
+    :piece(_, order) => in_piece(score, order)
   }
+}
 
-  var start = 0
+// The cycle comes round again, so the holds at its start follow its last signs.
+fn in_loop(part: Part) -> List<Note> {
+  var notes = List<Note>()
+  play(edit notes, part.cells, 0)
+  play(edit notes, part.opening_holds(), part.cycle)
+  notes
+}
+
+fn in_piece(score: Score, order: Order) -> ByPart {
+  var found = Map.of(score.part_names().keys(), name => (name, List<Note>())), start = 0
   for run in order.runs {
     section = score.sections[run.section]
     for _ in 0..run.count {
-      play(edit found, section.first.name, section.first.cells, start)
-      play(edit found, section.second.name, section.second.cells, start)
-      for other in section.others { play(edit found, other.name, other.cells, start) }
+      play(edit found[section.first.name], section.first.cells, start)
+      play(edit found[section.second.name], section.second.cells, start)
+      for other in section.others { play(edit found[other.name], other.cells, start) }
       start += section.cycle
     }
   }
@@ -34,8 +41,7 @@ pub fn by_part(score: Score) -> Map<Text, List<Note>> {
   found
 }
 
-fn play(edit found: Map<Text, List<Note>>, name: Str, cells: [Cell], section_start: Ticks) {
-  edit notes = found.get(name) else panic("every part has its list")
+fn play(edit notes: List<Note>, cells: [Cell], section_start: Ticks) {
   for cell in cells {
     (start, end) = (section_start + cell.start, section_start + cell.end)
     match cell.written.action {

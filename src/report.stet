@@ -1,16 +1,18 @@
 // The reports that the command prints.
 import unicode
 import ./beats { Ticks }
+import ./findings { Finding }
+import ./form { Outline }
 import ./interlock { Incident }
 import ./joins { Listed }
 import ./legend { Legend }
 import ./melody { Step }
 import ./mistake
 import ./notes
+import ./order { Entrance }
 import ./part { Action, Part }
 import ./pitch { Pitch }
 import ./score { Score }
-import ./section { Section }
 import ./staff { Row, Symbol }
 
 // Lists each note as it was read, so that the composer can see where a dot or an overline went.
@@ -35,45 +37,76 @@ pub fn check(score: Score, listed: [List<Listed>]) -> Text {
     + "{holes.with_noun("hole", "holes")}, {clashes.with_noun("clash", "clashes")}\n"
   if holes + clashes == 0 { return heading }
 
-  var rows: List<List<Text>> = [
-    ["section", "beat", "length", "{first} at", "{second} at", "when", "what happens"],
-  ]
-  for index, section in score.sections {
-    for row in listed[index] { rows.push(check_row(score, section, row)) }
-  }
-
-  if score.order is none {
-    for edit row in rows {
-      _ = row.remove(when_column)
-      _ = row.remove(section_column)
-    }
+  rows = match score.form {
+    :looped(_) => loop_table(listed[0], first, second)
+    :piece(outlines, _) => piece_table(listed, outlines, first, second)
   }
 
   "{heading}\n{unicode.format_table(rows, [])}"
 }
 
-const section_column = 0
-const when_column = 5
+fn loop_table(listed: [Listed], first: Str, second: Str) -> List<List<Text>> {
+  var rows: List<List<Text>> = [["beat", "length", "{first} at", "{second} at", "what happens"]]
+  for row in listed {
+    (beat, length, first_at, second_at, what) = columns_of(row.finding)
+    rows.push([beat, length, first_at, second_at, what])
+  }
 
-fn check_row(score: Score, section: Section, row: Listed) -> List<Text> {
-  finding = row.finding
-  times = if finding.times > 1 { " ({finding.times.with_commas()} times)" } else { "" }
-  [
-    section.name,
+  rows
+}
+
+fn piece_table(
+  listed: [List<Listed>],
+  outlines: [Outline],
+  first: Str,
+  second: Str,
+) -> List<List<Text>> {
+  var rows: List<List<Text>> = [
+    ["section", "beat", "length", "{first} at", "{second} at", "when", "what happens"],
+  ]
+  for index, outline in outlines {
+    for row in listed[index] {
+      (beat, length, first_at, second_at, what) = columns_of(row.finding)
+      rows.push([
+        outline.name,
+        beat,
+        length,
+        first_at,
+        second_at,
+        when(row.entrance, outlines),
+        what,
+      ])
+    }
+  }
+
+  rows
+}
+
+// Returns a finding's beat, its length, where each player's sign is written, and what happens.
+inline fn columns_of(finding: Finding) -> (Text, Text, Text, Text, Text) {
+  (
     beats.position(finding.start),
     beats.fraction(finding.end - finding.start),
     finding.first_at.text(),
     finding.second_at.text(),
-    match row.entrance {
-      none => "always"
-      some(:at_start) => "at the start"
-      some(:after(before)) => "after {score.sections[before].name}"
-    },
-    match finding.trouble {
-      :hole => "hole: neither player sounds"
-      :clash(a, b) => "clash: {a.text()}+{b.text()} isn't on your list{times}"
-    },
-  ]
+    what_happens(finding),
+  )
+}
+
+fn when(entrance: Entrance?, outlines: [Outline]) -> Text {
+  match entrance {
+    none => "always"
+    some(:at_start) => "at the start"
+    some(:after(before)) => "after {outlines[before].name}"
+  }
+}
+
+fn what_happens(finding: Finding) -> Text {
+  times = if finding.times > 1 { " ({finding.times.with_commas()} times)" } else { "" }
+  match finding.trouble {
+    :hole => "hole: neither player sounds"
+    :clash(a, b) => "clash: {a.text()}+{b.text()} isn't on your list{times}"
+  }
 }
 
 // Returns what follows a heading: the order, and each section's drawing under its name. `draw` gets
@@ -86,10 +119,14 @@ fn by_section(score: Score, draw: fn(Size, List<Part>) -> Text) -> Text {
     draw(index, score.sections[index].others.sorted_by(other => ranks[other.name]))
   })
 
-  order = score.order else return "\n{drawings[0]}"
-  var text = "Order: {order.words}\n"
-  for index, section in score.sections { text.add("\nSection {section.name}\n\n{drawings[index]}") }
-  text
+  match score.form {
+    :looped(_) => "\n{drawings[0]}"
+    :piece(outlines, order) => {
+      var text = "Order: {order.words}\n"
+      for index, outline in outlines { text.add("\nSection {outline.name}\n\n{drawings[index]}") }
+      text
+    }
+  }
 }
 
 // Draws one part above those that the pair plays against, such as the slower part and the gongs.

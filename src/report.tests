@@ -362,7 +362,7 @@ fn rows_in(x: [Int], y: [Int], playing: Playing, chords: [(Int, Int)]) -> List<H
   rows
 }
 
-fn what_happens(row: Heard) -> Text {
+fn expected_words(row: Heard) -> Text {
   if row.trouble == "hole" {
     "hole: neither player sounds"
   } else if row.times == 1 {
@@ -387,7 +387,7 @@ test "the check that's printed agrees with the model" (draft: Draft) {
   rows = rows_in(x, y, whole, draft.listed()).map(each => {
     places = voices[..2].map(voice => typed_at(page, voice, each.start)).join(" ")
     time = "{in_beats(each.start + 8)} {in_beats(each.end - each.start)}"
-    "{time} {places} {what_happens(each)}"
+    "{time} {places} {expected_words(each)}"
   })
 
   piece = score.read(page.text)
@@ -425,7 +425,7 @@ test "a piece's check agrees with playing it through" (piece: Piece) {
       time = "{in_beats(each.start + 8)} {in_beats(each.end - each.start)}"
       slot = playing.start + each.start
       places = "{x_slots[slot].place} {y_slots[slot].place}"
-      text = "{section_names[playing.section]} {time} {places} {when} {what_happens(each)}"
+      text = "{section_names[playing.section]} {time} {places} {when} {expected_words(each)}"
       rows.push_unique((playing.section, each.start, before, text))
     }
   }

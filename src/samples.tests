@@ -54,6 +54,11 @@ pub fn score_of(cycle: Str, music: [Str]) -> Score {
 // Reads a score that's a single cycle.
 pub fn section_of(cycle: Str, music: [Str]) -> Section { only_section(score_of(cycle, music)) }
 
+pub fn section_name(whole: Score, index: Size) -> Text {
+  :piece(outlines, _) = whole.form else panic("the score has no sections")
+  outlines[index].name
+}
+
 pub fn only_section(whole: Score) -> Section {
   [section] = whole.sections else panic("the score has several sections")
   section

@@ -1,21 +1,25 @@
 // A whole score: how it's read from its text, and how each of its sections is entered.
-import ./form
+import ./form { Form, Outline }
 import ./legend { Legend }
-import ./lines
+import ./lines { Line }
 import ./marks
 import ./names
-import ./order { Entrance, Order }
+import ./order { Entrance }
 import ./part { Part }
 import ./pitch { Pitch }
 import ./section { Section }
+import ./signs { Signs }
 
-// A score with no order is a single section with no name, which loops.
+// `sections` has the music for each of a piece's outlines, or else just the cycle that loops.
 pub type Score {
   pub readonly legend: Legend,
+  pub readonly form: Form,
   pub readonly sections: List<Section>,
-  pub readonly order: Order?,
 }
-  claim @order is not none or @sections.size == 1
+  claim @sections.size == match @form {
+    :looped(_) => 1
+    :piece(outlines, _) => outlines.size
+  }
 
 // Reading stops at the first mistake, and each step goes over the whole score before the next one
 // begins. So moving a step changes which refusal a score with two mistakes gets.
@@ -23,23 +27,34 @@ pub fn read(input: [u8]) -> Score {
   claim if succeeds {
     lines.read(input) returns page
       and legend.read(lines.entries(page)) returns legend
-      and form.read(page, legend) returns plan
+      and form.read(page, legend) returns form
       and marks.gather(page, legend) returns gathered
       and result.legend == legend
-      and result.order == plan.order
-      and result.sections.size == plan.outlines.size
-      and every i, outline in plan.outlines {
-        section.is_read_from(result.sections[i], outline, page, gathered, legend)
-      }
+      and result.form == form
+      and are_read_from(result.sections, form, page, gathered, legend)
   }
 
   page = lines.read(input)
   legend = legend.read(lines.entries(page))
-  plan = form.read(page, legend)
+  form = form.read(page, legend)
   names.check(lines.labels(page), legend)
   gathered = marks.gather(page, legend)
-  sections = plan.outlines.map(outline => section.read(outline, page, gathered, legend))
-  Score { legend, sections, order: plan.order }
+  sections = read_sections(form, page, gathered, legend)
+  Score { legend, form, sections }
+}
+
+fn read_sections(form: Form, page: [Line], gathered: Signs, legend: Legend) -> List<Section> {
+  claim if succeeds { are_read_from(result, form, page, gathered, legend) }
+
+  match form {
+    :looped(cycle) => [section.read(page, 1, cycle, gathered, legend)]
+    :piece(outlines, _) => outlines.map(outline => {
+      typed = page[outline.start..outline.end]
+      section.read(typed, outline.start + 1, outline.cycle, gathered, legend) catch e {
+        fail outline.locate(e)
+      }
+    })
+  }
 }
 
 // Returns the pair's names, and then the others in the order of their first rows.
@@ -59,8 +74,10 @@ pub fn Score.entrances(self) -> List<Set<Entrance>> {
     result[section].has(entrance) == is_entered(self, section, entrance)
   }
 
-  played = @order else return [Set.of([Entrance.after(0)])]
-  order.entrances(played.runs, @sections.size)
+  match @form {
+    :looped(_) => [Set.of([Entrance.after(0)])]
+    :piece(_, played) => order.entrances(played.runs, @sections.size)
+  }
 }
 
 // Returns a section's pair, as it sounds when it's entered this way.
@@ -76,10 +93,31 @@ pub fn Score.pair(self, section: Size, entrance: Entrance) -> (Part, Part) {
   )
 }
 
+// A cycle that loops is read from the whole page, and a piece's section from its own lines.
+spec fn are_read_from(
+  sections: [Section],
+  form: Form,
+  page: [Line],
+  gathered: Signs,
+  legend: Legend,
+) -> Bool {
+  match form {
+    :looped(cycle) =>
+      sections is [only] and section.is_read_from(only, page, cycle, gathered, legend)
+    :piece(outlines, _) => sections.size == outlines.size and every i, outline in outlines {
+      Outline { start, end, cycle, .. } = outline
+      start <= end <= page.size
+        and section.is_read_from(sections[i], page[start..end], cycle, gathered, legend)
+    }
+  }
+}
+
 // Says whether the section is ever entered this way. A cycle that loops only follows itself.
 pub spec fn is_entered(score: Score, section: Int, entrance: Entrance) -> Bool {
-  whole = score.order else return section == 0 and entrance == :after(0)
-  order.is_entered(order.played(whole.runs), section, entrance)
+  match score.form {
+    :looped(_) => section == 0 and entrance == :after(0)
+    :piece(_, whole) => order.is_entered(order.played(whole.runs), section, entrance)
+  }
 }
 
 // What each player is sounding just before a section that's entered this way.

@@ -44,10 +44,10 @@ test "which of two mistakes is reported goes by their kinds, and not by which is
 // Reads a piece whose legend has a cycle of 2.
 fn sectioned(music: [Str]) -> Text {
   score = samples.score_of("2", music) catch e { return e.text() }
-  score.sections
-    .map(section => {
-      parts = section.parts().map(each => "{each.name}: {strikes(each).join(" ")}")
-      "{section.name} has {parts.join("; ")}"
+  List
+    .filled_by(score.sections.size, index => {
+      parts = score.sections[index].parts().map(each => "{each.name}: {strikes(each).join(" ")}")
+      "{samples.section_name(score, index)} has {parts.join("; ")}"
     })
     .join(" | ")
 }

@@ -1,6 +1,5 @@
 // Joins a section's rows into parts, each of which has to fill the section's cycle.
 import ./beats { Cycle }
-import ./form { Outline }
 import ./legend { Legend }
 import ./lines { Line }
 import ./mistake { Place }
@@ -11,7 +10,6 @@ import ./signs { Signs }
 // One gong cycle of music. `first` and `second` are the pair. The others, such as a slower part and
 // the gongs, go under it.
 pub type Section {
-  pub readonly name: Text,
   pub readonly cycle: Cycle,
   pub readonly first: Part,
   pub readonly second: Part,
@@ -23,20 +21,22 @@ pub type Section {
 
 pub fn Section.parts(self) -> List<Part> { [@first, @second] + @others }
 
-pub fn read(outline: Outline, page: [Line], gathered: Signs, legend: Legend) -> Section {
-  claim if succeeds { is_read_from(result, outline, page, gathered, legend) }
+// `typed` is the section's own lines, of which the first is line `first_line` of the score.
+pub fn read(
+  typed: [Line],
+  first_line: Int,
+  cycle: Cycle,
+  gathered: Signs,
+  legend: Legend,
+) -> Section {
+  claim if succeeds { is_read_from(result, typed, cycle, gathered, legend) }
 
-  found = rows.read(page[outline.start..outline.end], outline.start + 1, gathered, legend) catch e {
-    fail outline.locate(e)
-  }
-
-  assemble(found, outline, legend) catch e { fail outline.locate(e) }
+  assemble(rows.read(typed, first_line, gathered, legend), cycle, legend)
 }
 
-fn assemble(all_rows: [Row], outline: Outline, legend: Legend) -> Section {
+fn assemble(all_rows: [Row], cycle: Cycle, legend: Legend) -> Section {
   claim if succeeds {
-    result.name == outline.name
-      and result.cycle == outline.cycle
+    result.cycle == cycle
       and result.first.name == legend.first_player
       and result.second.name == legend.second_player
       and (every other in result.others { not legend.is_player(other.name) })
@@ -58,7 +58,7 @@ fn assemble(all_rows: [Row], outline: Outline, legend: Legend) -> Section {
   groups = all_rows.group_by(row => row.name)
   var parts = List<Part>()
   for name, part_rows in groups {
-    invariant every each in parts { each.cycle == outline.cycle }
+    invariant every each in parts { each.cycle == cycle }
     invariant every each in parts { written(each) == signs_of(all_rows, each.name) }
     invariant every each in parts { not _rest.has(each.name) }
     invariant are_distinct(parts)
@@ -66,12 +66,11 @@ fn assemble(all_rows: [Row], outline: Outline, legend: Legend) -> Section {
       _rest.has(row.name) or any each in parts { each.name == row.name }
     }
 
-    parts.push(timed(name, part_rows, outline.cycle))
+    parts.push(timed(name, part_rows, cycle))
   }
 
   Section {
-    name: outline.name,
-    cycle: outline.cycle,
+    cycle,
     first: player(parts, legend.first_player),
     second: player(parts, legend.second_player),
     others: parts.filter(each => not legend.is_player(each.name)),
@@ -108,15 +107,12 @@ fn by_row(part_rows: [Row]) -> Text {
 // The section has the parts that are typed on its lines, with all their signs and no others.
 pub spec fn is_read_from(
   section: Section,
-  outline: Outline,
-  page: [Line],
+  typed: [Line],
+  cycle: Cycle,
   gathered: Signs,
   legend: Legend,
 ) -> Bool {
-  if not (outline.start <= outline.end <= page.size) { return false }
-  typed = page[outline.start..outline.end]
-  section.name == outline.name
-    and section.cycle == outline.cycle
+  section.cycle == cycle
     and has_the_parts(section, typed, legend)
     and every each in [section.first, section.second] + section.others {
       is_as_typed(written(each), typed_places(typed, each.name, gathered), gathered)
