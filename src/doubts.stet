@@ -52,12 +52,10 @@ fn check_above_overlines(page: [Line], signs: Signs, legend: Legend) {
     if page.get(index - 1) is not some(:row(_, _)) { continue }
     next_row = overlined_row_below(index + 1, page, legend) else continue
     for dot in glyphs {
-      if has_note(signs, Place { ..dot.place, line: index })
-          and could_raise(
-            dot.char,
-            signs.get(Place { ..dot.place, line: next_row })?.meaning,
-            legend,
-          ) {
+      if not legend.is_high_and_low(dot.char) { continue }  // This only spares the two lookups.
+      above = Place { ..dot.place, line: index }
+      below = Place { ..dot.place, line: next_row }
+      if has_note(signs, above) and could_raise(dot.char, signs.get(below)?.meaning, legend) {
         prove is_over_overline(dot.place, page, signs, legend)
         fail mistake.at(
           dot.place,
