@@ -1,10 +1,24 @@
 // Generated scores: the music that a composer has in mind, and the text that they'd type for it.
 // Nothing here calls the program.
 
-// 0 is a rest and 1 a hold. 2 to 6 are the note 1, from two octaves down to two up, and 7 is a 5.
-// 8 and 9 are the gong marks, which the pair can't have.
-pub type Kind = Int where 0 <= it <= 9
-type PairKind = Int where 0 <= it <= 7
+// The signs in generated music. `text` is how a report writes one on a single line.
+pub table Kind | text: Str | octave: Int {
+  rest         | "."       | 0
+  hold         | "-"       | 0
+  lowest_one   | "1vv"     | -2
+  low_one      | "1v"      | -1
+  one          | "1"       | 0
+  high_one     | "1^"      | 1
+  highest_one  | "1^^"     | 2
+  five         | "5"       | 0
+  gong         | "G"       | 0
+  kempur       | "P"       | 0
+}
+
+pub fn Kind.is_struck(self) -> Bool { self is not :rest | :hold }
+
+// The pair can't have gong marks.
+type PairKind = Kind where it is not :gong | :kempur
 type Halvings = Int where 0 <= it <= 3
 pub data Typed { kind: Kind, halvings: Halvings }
 data PairTyped { kind: PairKind, halvings: Halvings }
@@ -87,8 +101,6 @@ fn Draft.typed_signs(self) -> Spelling {
 pub data Voice { name: Text, music: List<Typed> }
 
 const part_names: List<Text> = ["a", "b", "jublag", "gong", "c", "kempli"]
-const octaves: List<Int> = [0, 0, -2, -1, 0, 1, 2, 0, 0, 0]
-pub const names: List<Text> = [".", "-", "1vv", "1v", "1", "1^", "1^^", "5", "G", "P"]
 
 pub fn eighths(music: [Typed]) -> Int { music.sum(each => 8 >> each.halvings) }
 
@@ -99,24 +111,26 @@ pub fn Draft.voices(self) -> List<Voice> {
     [@a, @b].map(music => music.map(each => Typed { kind: each.kind, halvings: each.halvings }))
   has_hold = @printed_signs().hold is not none
   all = (pair + @others.map(music => music.map(each => each))).map(music => {
-    music.map(each => if each.kind == 1 and not has_hold {
-      Typed { ..each, kind: 0 }
+    music.map(each => if each.kind == :hold and not has_hold {
+      Typed { ..each, kind: :rest }
     } else {
       each
     })
   })
 
   total = (all.map(music => eighths(music)).max() else 0) + 1
-  filler = Typed { kind: if @last == 1 { 0 } else { @last }, halvings: 3 }
+  filler = Typed { kind: if @last == :hold { :rest } else { @last }, halvings: 3 }
   List.filled_by(all.size, at => {
     Voice { name: part_names[at], music: all[at] + List.filled(total - eighths(all[at]), filler) }
   })
 }
 
-pub fn Draft.listed(self) -> List<(Int, Int)> { @chords.map(((x, y)) => (Int(x), Int(y))) }
+pub fn Draft.listed(self) -> List<(Kind, Kind)> {
+  @chords.filter_map(((x, y)) => if x.is_struck() and y.is_struck() { (x, y) } else { none })
+}
 
 pub fn Draft.legend(self) -> Text {
-  listed = @chords.filter(((x, y)) => x > 1 and y > 1).map(((x, y)) => "{names[x]}+{names[y]}")
+  listed = @listed().map(((x, y)) => "{x.text}+{y.text}")
   """
     cycle = {eighths(@voices()[0].music)}/8
     pair = a b
@@ -168,16 +182,16 @@ pub fn Draft.text(self) -> Text { @page().text }
 // Writes a sign as 1^ or 6v. Without a hold of its own, a legend gets "-", or "=" if that's taken.
 pub fn Spelling.name(self, kind: Kind) -> Text {
   match kind {
-    0 => @rest
-    1 => @hold else if @rest == "-" { "=" } else { "-" }
-    else => names[kind]
+    :rest => @rest
+    :hold => @hold else if @rest == "-" { "=" } else { "-" }
+    else => kind.text
   }
 }
 
 // Uses combining marks for whatever has no sign to stack.
 fn typed_out(name: Str, music: [Typed], signs: Spelling, gap: Str) -> List<Text> {
   heads = music.map(each => {
-    octave = octaves[each.kind]
+    octave = each.kind.octave
     var head = "{signs.name(each.kind)[..1]}"
     if signs.high is none { head.add("\u{307}".repeat(max(octave, 0))) }
     if signs.low is none { head.add("\u{323}".repeat(max(-octave, 0))) }
@@ -191,12 +205,12 @@ fn typed_out(name: Str, music: [Typed], signs: Spelling, gap: Str) -> List<Text>
   }
 
   for level in reverse 0..2 {
-    rows.push(layer(music, gap, signs.high, each => octaves[each.kind] > level))
+    rows.push(layer(music, gap, signs.high, each => each.kind.octave > level))
   }
 
   rows.push("{name}:".pad_end(margin) + heads.join(gap))
   for level in 0..2 {
-    rows.push(layer(music, gap, signs.low, each => octaves[each.kind] < -level))
+    rows.push(layer(music, gap, signs.low, each => each.kind.octave < -level))
   }
 
   rows.filter(row => not row.is_blank())

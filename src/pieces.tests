@@ -1,13 +1,13 @@
 // Generated pieces with sections, and a plain model that plays one through, repeats and all, in
 // eighths of a beat. Nothing here calls the program.
-import ./drafts { Kind, Typed, Voice, names }
+import ./drafts { Kind, Typed, Voice }
 
 // There are few notes, so that different sections often end alike.
 table Tone | kind: Kind {
-  rest     | 0
-  low      | 3
-  one      | 4
-  five     | 7
+  rest     | :rest
+  low      | :low_one
+  one      | :one
+  five     | :five
 }
 
 type Few = Int where 0 <= it <= 2
@@ -34,14 +34,14 @@ pub const section_names: List<Text> = ["z", "m", "pengawak", "a"]
 const cycles: List<Int> = [4, 16, 11, 24]
 
 fn Phrase.music(self, eighths: Int) -> List<Typed> {
-  var music = List.filled(@holds, Typed { kind: 1, halvings: 3 })
+  var music = List.filled(@holds, Typed { kind: :hold, halvings: 3 })
   for sign in @signs {
-    typed = Typed { kind: sign.tone?.kind else 1, halvings: sign.halvings }
+    typed = Typed { kind: sign.tone?.kind else :hold, halvings: sign.halvings }
     if drafts.eighths(music + [typed]) < eighths { music.push(typed) }
   }
 
   music.push(Typed { kind: @last.kind, halvings: 3 })
-  music + List.filled(eighths - drafts.eighths(music), Typed { kind: 1, halvings: 3 })
+  music + List.filled(eighths - drafts.eighths(music), Typed { kind: :hold, halvings: 3 })
 }
 
 // Returns the parts in the order that they're typed.
@@ -91,8 +91,8 @@ pub fn Piece.order_words(self) -> Text {
 
 const legend = "cycle = 2\npair = a b\nnotes = 1 5\nrest = .\nhold = -"
 
-// The kinds of the notes that the legend lets sound together.
-pub const listed: List<(Int, Int)> = [(7, 4)]
+// The notes that the legend lets sound together.
+pub const listed: List<(Kind, Kind)> = [(:five, :one)]
 
 // Each part is one row, with a column for each sign from column 9. The list comes first, and the
 // rest of the legend last.
@@ -103,7 +103,7 @@ pub fn Piece.lines(self) -> List<Text> {
     typed.push("section = {section_names[section]} {cycle}")
     for voice in passage.voices() {
       signs = voice.music.map(each => {
-        names[each.kind].replace("v", "\u{323}") + "\u{305}".repeat(each.halvings)
+        each.kind.text.replace("v", "\u{323}") + "\u{305}".repeat(each.halvings)
       })
 
       typed.push("{voice.name}:".pad_end(8) + signs.join(""))
@@ -132,7 +132,7 @@ pub fn Piece.playings(self) -> List<Playing> {
 }
 
 // What a part does in one eighth: the kind of a sign where it starts, and a hold after that.
-pub data Slot { kind: Int, place: Text }
+pub data Slot { kind: Kind, place: Text }
 
 pub fn Piece.slots(self, name: Str) -> List<Slot> {
   var slots = List<Slot>()
@@ -143,11 +143,11 @@ pub fn Piece.slots(self, name: Str) -> List<Slot> {
       for at, each in voice.music {
         place = "{above + row + 1}:{9 + at}"
         slots.push(Slot { kind: each.kind, place })
-        slots.grow_by((8 >> each.halvings) - 1, Slot { kind: 1, place })
+        slots.grow_by((8 >> each.halvings) - 1, Slot { kind: :hold, place })
       }
     }
 
-    slots.grow_to(playing.end, Slot { kind: 0, place: "left out" })
+    slots.grow_to(playing.end, Slot { kind: :rest, place: "left out" })
   }
 
   slots

@@ -1,6 +1,6 @@
 // Types out generated music, and compares what's printed with a plain model that steps through the
 // cycle in eighths of a beat. The model calls nothing of the program's.
-import ./drafts { Draft, Page, Spelling, Typed, Voice, names }
+import ./drafts { Draft, Kind, Page, Spelling, Typed, Voice }
 import ./drawings { Drawn, Marks }
 import ./pieces { Piece, Playing, section_names }
 import ./samples { only_section }
@@ -8,33 +8,29 @@ import ./samples { only_section }
 type PageWidth = Int where 1 <= it <= 60
 
 // What's played in each eighth: the kind of a sign where it starts, and a hold after that.
-fn played(music: [Typed]) -> List<Int> {
-  music.flat_map(each => List.filled_by(8 >> each.halvings, i => if i == 0 {
-    Int(each.kind)
-  } else {
-    1
-  }))
+fn played(music: [Typed]) -> List<Kind> {
+  music.flat_map(each => [each.kind] + List.filled((8 >> each.halvings) - 1, Kind.hold))
 }
 
-// Looks back, round the cycle if need be, for the note that's sounding. 0 is silence.
-fn sounding(slots: [Int], at: Int) -> Int {
+// Looks back, round the cycle if need be, for the note that's sounding. A rest is silence.
+fn sounding(slots: [Kind], at: Int) -> Kind {
   var back = at
-  while slots[back] == 1 { back = (back + slots.size - 1) % slots.size }
+  while slots[back] == :hold { back = (back + slots.size - 1) % slots.size }
   slots[back]
 }
 
 // Returns "hole", or the two notes that clash in this eighth.
-fn trouble_at(first: [Int], second: [Int], at: Int, chords: [(Int, Int)]) -> Text? {
+fn trouble_at(first: [Kind], second: [Kind], at: Int, chords: [(Kind, Kind)]) -> Text? {
   (x, y) = (sounding(first, at), sounding(second, at))
-  if x == 0 and y == 0 { return "hole" }
+  if x == :rest and y == :rest { return "hole" }
   is_listed = chords.any(((p, q)) => (p == x and q == y) or (p == y and q == x))
-  if x == 0 or y == 0 or is_listed { none } else { "{names[x]}+{names[y]}" }
+  if x == :rest or y == :rest or is_listed { none } else { "{x.text}+{y.text}" }
 }
 
 // Leaves out trouble that only carries on from the eighth before, with no new stroke.
-fn new_trouble(first: [Int], second: [Int], at: Int, chords: [(Int, Int)]) -> Text? {
+fn new_trouble(first: [Kind], second: [Kind], at: Int, chords: [(Kind, Kind)]) -> Text? {
   trouble = trouble_at(first, second, at, chords)
-  is_struck = first[at] > 1 or second[at] > 1
+  is_struck = first[at].is_struck() or second[at].is_struck()
   if at == 0 or is_struck or trouble_at(first, second, at - 1, chords) != trouble {
     trouble
   } else {
@@ -60,7 +56,7 @@ fn action_name(action: Action) -> Text {
 }
 
 fn expected_part(voice: Voice) -> Text {
-  "{voice.name}: {voice.music.map(each => "{names[each.kind]} {8 >> each.halvings}").join(", ")}"
+  "{voice.name}: {voice.music.map(each => "{each.kind.text} {8 >> each.halvings}").join(", ")}"
 }
 
 fn expected_row(voice: Voice, signs: Spelling) -> List<Drawn> {
@@ -246,9 +242,9 @@ const melody_labels: List<Text> = ["melody:", "with", "player", "check"]
 // "silent".
 fn heard(melody: [Drawn], signs: Spelling) -> List<Text> {
   melody.flat_map(sign => List.filled_by(8 >> sign.halvings, i => {
-    if sign.name == signs.name(0) {
+    if sign.name == signs.name(:rest) {
       "silent"
-    } else if sign.name == signs.name(1) or i > 0 {
+    } else if sign.name == signs.name(:hold) or i > 0 {
       "ringing"
     } else {
       sign.name
@@ -270,10 +266,10 @@ test "every row of the melody that's drawn agrees with the model" (draft: Draft,
 
 fn expect_melody(
   rows: Map<Text, List<Drawn>>,
-  x: [Int],
-  y: [Int],
+  x: [Kind],
+  y: [Kind],
   playing: Playing,
-  chords: [(Int, Int)],
+  chords: [(Kind, Kind)],
   signs: Spelling,
 ) {
   var melody = List<Text>()
@@ -281,12 +277,12 @@ fn expect_melody(
   var players = List<Drawn>()
   for at in playing.start..playing.end {
     (p, q, start) = (x[at], y[at], at - playing.start)
-    is_silent = sounding(x, at) == 0 and sounding(y, at) == 0
+    is_silent = sounding(x, at) == :rest and sounding(y, at) == :rest
     melody.push(
-      if p > 1 {
-        names[p]
-      } else if q > 1 {
-        names[q]
+      if p.is_struck() {
+        p.text
+      } else if q.is_struck() {
+        q.text
       } else if is_silent {
         "silent"
       } else {
@@ -294,9 +290,12 @@ fn expect_melody(
       }
     )
 
-    if p > 1 and q > 1 and p != q { partner.push(Drawn { start, name: names[q] }) }
-    if p > 1 or q > 1 {
-      players.push(Drawn { start, name: if q <= 1 { "a" } else if p <= 1 { "b" } else { "+" } })
+    if p.is_struck() and q.is_struck() and p != q { partner.push(Drawn { start, name: q.text }) }
+    if p.is_struck() or q.is_struck() {
+      players.push(Drawn {
+        start,
+        name: if not q.is_struck() { "a" } else if not p.is_struck() { "b" } else { "+" },
+      })
     }
   }
 
@@ -331,7 +330,7 @@ fn typed_at(page: Page, voice: Voice, at: Int) -> Text {
 // A finding within one playing, in eighths from that playing's start.
 data Heard { start: Int, end: Int, trouble: Text, times: Int = 1 }
 
-fn heard_in(x: [Int], y: [Int], playing: Playing, chords: [(Int, Int)]) -> List<Heard> {
+fn heard_in(x: [Kind], y: [Kind], playing: Playing, chords: [(Kind, Kind)]) -> List<Heard> {
   var found = List<Heard>()
   for at in playing.start..playing.end {
     trouble = trouble_at(x, y, at, chords) else continue
@@ -347,7 +346,7 @@ fn heard_in(x: [Int], y: [Int], playing: Playing, chords: [(Int, Int)]) -> List<
 }
 
 // A row of the check lasts as long as its trouble does, and counts the findings in that time.
-fn rows_in(x: [Int], y: [Int], playing: Playing, chords: [(Int, Int)]) -> List<Heard> {
+fn rows_in(x: [Kind], y: [Kind], playing: Playing, chords: [(Kind, Kind)]) -> List<Heard> {
   troubles =
     List.filled_by(playing.end - playing.start, at => trouble_at(x, y, playing.start + at, chords))
   heard = heard_in(x, y, playing, chords)
@@ -395,8 +394,8 @@ test "the check that's printed agrees with the model" (draft: Draft) {
 }
 
 // A rest after the end keeps `sounding` from carrying the last note round to the start.
-fn played_once(piece: Piece, name: Str) -> List<Int> {
-  piece.slots(name).map(slot => slot.kind) + [0]
+fn played_once(piece: Piece, name: Str) -> List<Kind> {
+  piece.slots(name).map(slot => slot.kind) + [Kind.rest]
 }
 
 test "a piece's check agrees with playing it through" (piece: Piece) {
@@ -440,11 +439,11 @@ test "the list of timed notes agrees with the model" (draft: Draft) {
   for voice in draft.voices() {
     slots = played(voice.music)
     for start, kind in slots {
-      if kind <= 1 { continue }
+      if not kind.is_struck() { continue }
       var length = 1
-      while slots[(start + length) % slots.size] == 1 { length += 1 }
+      while slots[(start + length) % slots.size] == :hold { length += 1 }
       time = "{in_beats(start + 8)} {in_beats(length)}"
-      rows.push("{voice.name} {names[kind]} {time} {typed_at(page, voice, start)}")
+      rows.push("{voice.name} {kind.text} {time} {typed_at(page, voice, start)}")
     }
   }
 
@@ -456,10 +455,10 @@ test "a piece's timed notes agree with playing it through" (piece: Piece) {
   for name in piece.part_names() {
     slots = piece.slots(name)
     for start, slot in slots {
-      if slot.kind <= 1 { continue }
+      if not slot.kind.is_struck() { continue }
       var length = 1
-      while slots.get(start + length)?.kind == 1 { length += 1 }
-      rows.push("{name} {names[slot.kind]} {in_beats(start + 8)} {in_beats(length)} {slot.place}")
+      while slots.get(start + length)?.kind == :hold { length += 1 }
+      rows.push("{name} {slot.kind.text} {in_beats(start + 8)} {in_beats(length)} {slot.place}")
     }
   }
 
