@@ -1,5 +1,5 @@
-// Generated pieces with sections, and a plain model that plays one through, repeats and all, in
-// eighths of a beat. Nothing here calls the program.
+// Generated pieces with sections: the music that a composer has in mind, and the text that they'd
+// type for it. Nothing here calls the program.
 import ./drafts { Kind, Typed, Voice }
 
 // There are few notes, so that different sections often end alike.
@@ -58,6 +58,8 @@ fn Piece.passages(self) -> List<Passage> { [@opening] + @more }
 
 pub fn Piece.section_count(self) -> Int { 1 + @more.size }
 
+pub fn Piece.eighths(self, section: Int) -> Int { cycles[@passages()[section].size] }
+
 pub fn Piece.voice(self, section: Int, name: Str) -> Voice? {
   @passages()[section].voices().first_where(voice => voice.name == name)
 }
@@ -70,7 +72,7 @@ pub fn Piece.part_names(self) -> List<Text> {
 }
 
 // Returns each word of the order as a section and a count. Sections that it lacks go at the end.
-fn Piece.order(self) -> List<(Int, Int)> {
+pub fn Piece.order(self) -> List<(Int, Int)> {
   var order = List<(Int, Int)>()
   if @has_order {
     for (choice, repeats) in @runs { order.push((choice % @section_count(), repeats + 1)) }
@@ -115,40 +117,10 @@ pub fn Piece.lines(self) -> List<Text> {
 
 pub fn Piece.text(self) -> Text { @lines().join("\n") }
 
-// One playing of a section, in eighths from the piece's start.
-pub data Playing { section: Int, start: Int, end: Int }
-
-pub fn Piece.playings(self) -> List<Playing> {
-  var found = List<Playing>(), start = 0
-  for (section, count) in @order() {
-    for _ in 0..count {
-      end = start + cycles[@passages()[section].size]
-      found.push(Playing { section, start, end })
-      start = end
-    }
-  }
-
-  found
-}
-
-// What a part does in one eighth: the kind of a sign where it starts, and a hold after that.
-pub data Slot { kind: Kind, place: Text }
-
-pub fn Piece.slots(self, name: Str) -> List<Slot> {
-  var slots = List<Slot>()
-  for playing in @playings() {
-    above = @passages()[..playing.section].sum(each => 1 + each.voices().size) + 2
-    for row, voice in @passages()[playing.section].voices() {
-      if voice.name != name { continue }
-      for at, each in voice.music {
-        place = "{above + row + 1}:{9 + at}"
-        slots.push(Slot { kind: each.kind, place })
-        slots.grow_by((8 >> each.halvings) - 1, Slot { kind: :hold, place })
-      }
-    }
-
-    slots.grow_to(playing.end, Slot { kind: :rest, place: "left out" })
-  }
-
-  slots
+// Returns where each sign of a section's part is typed.
+pub fn Piece.places(self, section: Int, name: Str) -> List<Text> {
+  heading_line = @passages()[..section].sum(each => 1 + each.voices().size) + 2
+  voices = @passages()[section].voices()
+  row = voices.find_where(voice => voice.name == name) else panic("the section leaves it out")
+  List.filled_by(voices[row].music.size, at => "{heading_line + row + 1}:{9 + at}")
 }

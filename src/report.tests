@@ -1,42 +1,11 @@
-// Types out generated music, and compares what's printed with a plain model that steps through the
-// cycle in eighths of a beat. The model calls nothing of the program's.
-import ./drafts { Draft, Kind, Page, Spelling, Typed, Voice }
+// Types out generated music, and compares what's printed with the plain model in model.tests.
+import ./drafts { Draft, Spelling, Voice }
 import ./drawings { Drawn, Marks }
-import ./pieces { Piece, Playing, section_names }
+import ./model { Melody, Sound, row_of }
+import ./pieces { Piece, section_names }
 import ./samples { only_section }
 
 type PageWidth = Int where 1 <= it <= 60
-
-// What's played in each eighth: the kind of a sign where it starts, and a hold after that.
-fn played(music: [Typed]) -> List<Kind> {
-  music.flat_map(each => [each.kind] + List.filled((8 >> each.halvings) - 1, Kind.hold))
-}
-
-// Looks back, round the cycle if need be, for the note that's sounding. A rest is silence.
-fn sounding(slots: [Kind], at: Int) -> Kind {
-  var back = at
-  while slots[back] == :hold { back = (back + slots.size - 1) % slots.size }
-  slots[back]
-}
-
-// Returns "hole", or the two notes that clash in this eighth.
-fn trouble_at(first: [Kind], second: [Kind], at: Int, chords: [(Kind, Kind)]) -> Text? {
-  (x, y) = (sounding(first, at), sounding(second, at))
-  if x == :rest and y == :rest { return "hole" }
-  is_listed = chords.any(((p, q)) => (p == x and q == y) or (p == y and q == x))
-  if x == :rest or y == :rest or is_listed { none } else { "{x.text}+{y.text}" }
-}
-
-// Leaves out trouble that only carries on from the eighth before, with no new stroke.
-fn new_trouble(first: [Kind], second: [Kind], at: Int, chords: [(Kind, Kind)]) -> Text? {
-  trouble = trouble_at(first, second, at, chords)
-  is_struck = first[at].is_struck() or second[at].is_struck()
-  if at == 0 or is_struck or trouble_at(first, second, at - 1, chords) != trouble {
-    trouble
-  } else {
-    none
-  }
-}
 
 const ticks_per_eighth = beats.ticks_per_beat / 8
 
@@ -57,16 +26,6 @@ fn action_name(action: Action) -> Text {
 
 fn expected_part(voice: Voice) -> Text {
   "{voice.name}: {voice.music.map(each => "{each.kind.text} {8 >> each.halvings}").join(", ")}"
-}
-
-fn expected_row(voice: Voice, signs: Spelling) -> List<Drawn> {
-  var row = List<Drawn>(), start = 0
-  for each in voice.music {
-    row.push(Drawn { start, name: signs.name(each.kind), halvings: each.halvings })
-    start += 8 >> each.halvings
-  }
-
-  row
 }
 
 fn labels(voices: [Voice]) -> List<Text> { voices.map(voice => "{voice.name}:") }
@@ -204,7 +163,7 @@ test "each practice part is drawn as it was typed, above all the parts that aren
     shown = [voice] + voices[2..].filter(other => other != voice)
     drawing = practice(piece, voice.name, width)
     expect drawings.read(drawing, labels(shown), marks(signs)).values()
-      == shown.map(each => expected_row(each, signs))
+      == shown.map(each => row_of(each, signs))
   }
 }
 
@@ -219,35 +178,35 @@ test "a line of music is too wide only if it has just one beat" (draft: Draft, w
 }
 
 test "the findings agree with the model in every eighth" (draft: Draft) {
-  findings = joins.check(score.read(draft.text()))[0].map(row => row.finding)
-  voices = draft.voices()
-  (x, y) = (played(voices[0].music), played(voices[1].music))
-  for at in 0..x.size {
-    expected: List<Text> = if trouble_at(x, y, at, draft.listed()) is some(trouble) {
-      [trouble]
-    } else {
-      []
-    }
-
-    now = findings.filter(finding => finding.start <= at * ticks_per_eighth < finding.end)
+  found = joins.check(score.read(draft.text()))[0].map(row => row.finding)
+  music = model.of_loop(draft)
+  for at in 0..model.whole_cycle(draft).end {
+    expected: List<Text> = if music.trouble_at(at) is some(trouble) { [trouble.text()] } else { [] }
+    now = found.filter(finding => finding.start <= at * ticks_per_eighth < finding.end)
     expect expected == now.map(finding => {
-      if finding.trouble is :clash(p, q) { "{p.text()}+{q.text()}" } else { "hole" }
+      if finding.trouble is :clash(a, b) { "{a.text()}+{b.text()}" } else { "hole" }
     })
   }
 }
 
 const melody_labels: List<Text> = ["melody:", "with", "player", "check"]
 
-// Says what the melody has in each eighth: a note where it's struck, and else "ringing" or
-// "silent".
-fn heard(melody: [Drawn], signs: Spelling) -> List<Text> {
+fn expect_melody(rows: Map<Text, List<Drawn>>, signs: Spelling, expected: Melody) {
+  expect sounds_of(rows["melody:"], signs) == expected.sounds
+  expect rows["with"] == expected.partner
+  expect rows["player"] == expected.players
+  expect rows["check"] == expected.check
+}
+
+// Says what a drawn melody has in each eighth.
+fn sounds_of(melody: [Drawn], signs: Spelling) -> List<Sound> {
   melody.flat_map(sign => List.filled_by(8 >> sign.halvings, i => {
     if sign.name == signs.name(:rest) {
-      "silent"
+      Sound.silent
     } else if sign.name == signs.name(:hold) or i > 0 {
-      "ringing"
+      Sound.ringing
     } else {
-      sign.name
+      Sound.struck(sign.name)
     }
   }))
 }
@@ -258,117 +217,13 @@ test "every row of the melody that's drawn agrees with the model" (draft: Draft,
   drawing = combined_melody(piece, width)
   signs = draft.printed_signs()
   rows = drawings.read(drawing, melody_labels + labels(voices[2..]), marks(signs))
-  expect rows.values()[melody_labels.size..] == voices[2..].map(each => expected_row(each, signs))
-
-  (x, y) = (played(voices[0].music), played(voices[1].music))
-  expect_melody(rows, x, y, Playing { section: 0, start: 0, end: x.size }, draft.listed(), signs)
-}
-
-fn expect_melody(
-  rows: Map<Text, List<Drawn>>,
-  x: [Kind],
-  y: [Kind],
-  playing: Playing,
-  chords: [(Kind, Kind)],
-  signs: Spelling,
-) {
-  var melody = List<Text>()
-  var partner = List<Drawn>()
-  var players = List<Drawn>()
-  for at in playing.start..playing.end {
-    (p, q, start) = (x[at], y[at], at - playing.start)
-    is_silent = sounding(x, at) == :rest and sounding(y, at) == :rest
-    melody.push(
-      if p.is_struck() {
-        p.text
-      } else if q.is_struck() {
-        q.text
-      } else if is_silent {
-        "silent"
-      } else {
-        "ringing"
-      }
-    )
-
-    if p.is_struck() and q.is_struck() and p != q { partner.push(Drawn { start, name: q.text }) }
-    if p.is_struck() or q.is_struck() {
-      players.push(Drawn {
-        start,
-        name: if not q.is_struck() { "a" } else if not p.is_struck() { "b" } else { "+" },
-      })
-    }
-  }
-
-  troubles = heard_in(x, y, playing, chords).map(each => {
-    Drawn { start: each.start, name: if each.trouble == "hole" { "?" } else { "!" } }
-  })
-
-  expect heard(rows["melody:"], signs) == melody
-  expect rows["with"] == partner
-  expect rows["player"] == players
-  expect rows["check"] == troubles
+  expect rows.values()[melody_labels.size..] == voices[2..].map(each => row_of(each, signs))
+  expect_melody(rows, signs, model.of_loop(draft).melody(model.whole_cycle(draft)))
 }
 
 // Returns a table's lines, with one space between their words.
 fn table_lines(section: Str) -> List<Text> {
   section.lines().map(line => line.words().list().join(" "))
-}
-
-const eighth_names: List<Text> = ["", "1/8", "1/4", "3/8", "1/2", "5/8", "3/4", "7/8"]
-
-fn in_beats(eighths: Int) -> Text {
-  whole = if eighths < 8 { "" } else { "{eighths / 8}" }
-  [whole, eighth_names[eighths % 8]].filter(each => each != "").join("+")
-}
-
-// Returns where the sign that's under way in this eighth was typed.
-fn typed_at(page: Page, voice: Voice, at: Int) -> Text {
-  begun = List.filled_by(voice.music.size, count => drafts.eighths(voice.music[..count]))
-  page.places[voice.name][begun.count(start => start <= at) - 1]
-}
-
-// A finding within one playing, in eighths from that playing's start.
-data Heard { start: Int, end: Int, trouble: Text, times: Int = 1 }
-
-fn heard_in(x: [Kind], y: [Kind], playing: Playing, chords: [(Kind, Kind)]) -> List<Heard> {
-  var found = List<Heard>()
-  for at in playing.start..playing.end {
-    trouble = trouble_at(x, y, at, chords) else continue
-    start = at - playing.start
-    if start == 0 or new_trouble(x, y, at, chords) is not none {
-      found.push(Heard { start, end: start, trouble })
-    }
-
-    found[found.size - 1].end += 1
-  }
-
-  found
-}
-
-// A row of the check lasts as long as its trouble does, and counts the findings in that time.
-fn rows_in(x: [Kind], y: [Kind], playing: Playing, chords: [(Kind, Kind)]) -> List<Heard> {
-  troubles =
-    List.filled_by(playing.end - playing.start, at => trouble_at(x, y, playing.start + at, chords))
-  heard = heard_in(x, y, playing, chords)
-  var rows = List<Heard>()
-  for start, now in troubles {
-    trouble = now else continue
-    if start > 0 and troubles[start - 1] == now { continue }
-    end = start + (troubles[start..].find_where(later => later != now) else (troubles.size - start))
-    rows.push(Heard { start, end, trouble, times: heard.count(each => start <= each.start < end) })
-  }
-
-  rows
-}
-
-fn expected_words(row: Heard) -> Text {
-  if row.trouble == "hole" {
-    "hole: neither player sounds"
-  } else if row.times == 1 {
-    "clash: {row.trouble} isn't on your list"
-  } else {
-    "clash: {row.trouble} isn't on your list ({row.times} times)"
-  }
 }
 
 fn expect_check(printed: Str, rows: [Text]) {
@@ -380,89 +235,23 @@ fn expect_check(printed: Str, rows: [Text]) {
 }
 
 test "the check that's printed agrees with the model" (draft: Draft) {
-  (page, voices) = (draft.page(), draft.voices())
-  (x, y) = (played(voices[0].music), played(voices[1].music))
-  whole = Playing { section: 0, start: 0, end: x.size }
-  rows = rows_in(x, y, whole, draft.listed()).map(each => {
-    places = voices[..2].map(voice => typed_at(page, voice, each.start)).join(" ")
-    time = "{in_beats(each.start + 8)} {in_beats(each.end - each.start)}"
-    "{time} {places} {expected_words(each)}"
-  })
-
-  piece = score.read(page.text)
-  expect_check(check(piece, joins.check(piece)), rows)
-}
-
-// A rest after the end keeps `sounding` from carrying the last note round to the start.
-fn played_once(piece: Piece, name: Str) -> List<Kind> {
-  piece.slots(name).map(slot => slot.kind) + [Kind.rest]
+  whole = score.read(draft.text())
+  expect_check(check(whole, joins.check(whole)), model.loop_check(draft))
 }
 
 test "a piece's check agrees with playing it through" (piece: Piece) {
-  (x, y) = (played_once(piece, "a"), played_once(piece, "b"))
-  (x_slots, y_slots) = (piece.slots("a"), piece.slots("b"))
-  playings = piece.playings()
-  heard = playings.map(playing => rows_in(x, y, playing, pieces.listed))
-
-  // Each row has its section, its beat and the section before, to sort by.
-  var rows = List<(Int, Int, Int, Text)>()
-  for at, playing in playings {
-    for each in heard[at] {
-      is_always = every other in 0..playings.size {
-        playings[other].section != playing.section or heard[other].has(each)
-      }
-
-      before = if is_always or at == 0 { -1 } else { playings[at - 1].section }
-      when = if is_always {
-        "always"
-      } else if at == 0 {
-        "at the start"
-      } else {
-        "after {section_names[before]}"
-      }
-
-      time = "{in_beats(each.start + 8)} {in_beats(each.end - each.start)}"
-      slot = playing.start + each.start
-      places = "{x_slots[slot].place} {y_slots[slot].place}"
-      text = "{section_names[playing.section]} {time} {places} {when} {expected_words(each)}"
-      rows.push_unique((playing.section, each.start, before, text))
-    }
-  }
-
   whole = score.read(piece.text())
-  expect_check(check(whole, joins.check(whole)), rows.sorted().map(row => row.3))
+  expect_check(check(whole, joins.check(whole)), model.piece_check(piece))
 }
 
 test "the list of timed notes agrees with the model" (draft: Draft) {
-  page = draft.page()
-  var rows = List<Text>()
-  for voice in draft.voices() {
-    slots = played(voice.music)
-    for start, kind in slots {
-      if not kind.is_struck() { continue }
-      var length = 1
-      while slots[(start + length) % slots.size] == :hold { length += 1 }
-      time = "{in_beats(start + 8)} {in_beats(length)}"
-      rows.push("{voice.name} {kind.text} {time} {typed_at(page, voice, start)}")
-    }
-  }
-
-  expect table_lines(timed_notes(score.read(page.text)))[3..] == rows
+  expect table_lines(timed_notes(score.read(draft.text())))[3..]
+    == model.of_loop(draft).timed_notes()
 }
 
 test "a piece's timed notes agree with playing it through" (piece: Piece) {
-  var rows = List<Text>()
-  for name in piece.part_names() {
-    slots = piece.slots(name)
-    for start, slot in slots {
-      if not slot.kind.is_struck() { continue }
-      var length = 1
-      while slots.get(start + length)?.kind == :hold { length += 1 }
-      rows.push("{name} {slot.kind.text} {in_beats(start + 8)} {in_beats(length)} {slot.place}")
-    }
-  }
-
-  expect table_lines(timed_notes(score.read(piece.text())))[3..] == rows
+  expect table_lines(timed_notes(score.read(piece.text())))[3..]
+    == model.of_piece(piece).timed_notes()
 }
 
 const piece_signs = Spelling { high: none, low: none, overline: none, rest: ".", hold: "-" }
@@ -482,16 +271,15 @@ fn others_in(piece: Piece, section: Int) -> List<Voice> {
 }
 
 test "a piece's melody shows each section's first playing" (piece: Piece, width: PageWidth) {
-  (x, y) = (played_once(piece, "a"), played_once(piece, "b"))
-  (whole, playings) = (score.read(piece.text()), piece.playings())
+  music = model.of_piece(piece)
+  (whole, playings) = (score.read(piece.text()), model.playings(piece))
   for section, drawing in section_drawings(combined_melody(whole, width), piece) {
     others = others_in(piece, section)
     rows = drawings.read(drawing, melody_labels + labels(others), marks(piece_signs))
-    expect rows.values()[melody_labels.size..]
-      == others.map(each => expected_row(each, piece_signs))
+    expect rows.values()[melody_labels.size..] == others.map(each => row_of(each, piece_signs))
 
     first = playings.first_where(each => each.section == section) else panic("it's never played")
-    expect_melody(rows, x, y, first, pieces.listed, piece_signs)
+    expect_melody(rows, piece_signs, music.melody(first))
   }
 }
 
@@ -506,7 +294,7 @@ test "a piece's practice parts have each section as it was typed" (piece: Piece,
 
       shown = [voice] + others_in(piece, section).filter(other => other != voice)
       expect drawings.read(drawing, labels(shown), marks(piece_signs)).values()
-        == shown.map(each => expected_row(each, piece_signs))
+        == shown.map(each => row_of(each, piece_signs))
     }
   }
 }
