@@ -247,3 +247,8 @@ pub fn row_of(voice: Voice, signs: Spelling) -> List<Drawn> {
 
   row
 }
+
+// Writes each of a part's signs with its length in eighths.
+pub fn part_in_eighths(voice: Voice) -> Text {
+  "{voice.name}: {voice.music.map(each => "{each.kind.text} {8 >> each.halvings}").join(", ")}"
+}

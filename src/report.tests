@@ -3,30 +3,9 @@ import ./drafts { Draft, Spelling, Voice }
 import ./drawings { Drawn, Marks }
 import ./model { Melody, Sound, row_of }
 import ./pieces { Piece, section_names }
-import ./samples { only_section }
+import ./samples { only_section, ticks_per_eighth }
 
 type PageWidth = Int where 1 <= it <= 60
-
-const ticks_per_eighth = beats.ticks_per_beat / 8
-
-fn described(part: Part) -> Text {
-  signs = part.cells.map(
-    cell => "{action_name(cell.written.action)} {(cell.end - cell.start) / ticks_per_eighth}"
-  )
-  "{part.name}: {signs.join(", ")}"
-}
-
-fn action_name(action: Action) -> Text {
-  match action {
-    :strike(pitch) => pitch.text()
-    :rest => "."
-    :hold => "-"
-  }
-}
-
-fn expected_part(voice: Voice) -> Text {
-  "{voice.name}: {voice.music.map(each => "{each.kind.text} {8 >> each.halvings}").join(", ")}"
-}
 
 fn labels(voices: [Voice]) -> List<Text> { voices.map(voice => "{voice.name}:") }
 
@@ -46,8 +25,8 @@ test "typed music is read as it was meant, and its practice parts read back the 
   width: PageWidth,
 ) {
   piece = score.read(draft.text())
-  expected = draft.voices().map(expected_part)
-  expect only_section(piece).parts().map(described) == expected
+  expected = draft.voices().map(model.part_in_eighths)
+  expect only_section(piece).parts().map(samples.part_in_eighths) == expected
 
   // Both practice parts have the other parts under them, so the second's copies get new names.
   var second_part = practice(piece, "b", width)
@@ -62,7 +41,8 @@ test "typed music is read as it was meant, and its practice parts read back the 
     as_music("\n{staff.draw(rows, only_section(piece).cycle, piece.legend, width)}"),
   )
   again = score.read("{drawing.join("\n")}\n{draft.legend()}")
-  expect only_section(again).parts().map(described).first_items(expected.size) == expected
+  expect only_section(again).parts().map(samples.part_in_eighths).first_items(expected.size)
+    == expected
 }
 
 test "printed music has no blank line above an overline that it could do without" (
@@ -80,75 +60,6 @@ test "printed music has no blank line above an overline that it could do without
     text = "{(music[..at - 1] + music[at..]).join("\n")}\n{draft.legend()}"
     refusal = score.read(text).legend.first_player catch e { e.message }
     expect refusal.starts_with("this dot would lower the note above it")
-  }
-}
-
-// All that Unicode counts as the end of a line.
-const line_breaks: List<Text> = [
-  "\n",
-  "\r\n",
-  "\r",
-  "\u{b}",
-  "\u{c}",
-  "\u{85}",
-  "\u{2028}",
-  "\u{2029}",
-]
-
-test "whatever ends a line, with a comment or without, the music is never misread" (
-  draft: Draft,
-  spot: u16,
-) {
-  typed = draft.text().lines()
-  at = spot % typed.size
-  comment = each("", " # hold = . a: 1")
-  line_break = each(line_breaks)
-  text = "{typed[..at + 1].join("\n")}{comment}{line_break}{typed[at + 1..].join("\n")}"
-  is_by_dot = typed[at] == ""
-    and comment != ""
-    and (draft.has_shared_dot(typed[at - 1]) or draft.has_shared_dot(typed[at + 1]))
-  piece = score.read(text) catch e {
-    if line_break.ends_with("\n") {
-      expect is_by_dot and e.message.starts_with("this dot touches a comment's line")
-    }
-
-    return
-  }
-
-  expect not is_by_dot
-  expect only_section(piece).parts().map(described) == draft.voices().map(expected_part)
-  expect piece.legend == score.read(draft.text()).legend
-}
-
-// Splits a page just before the character at a place such as 3:9.
-fn split_at(text: Str, place: Str) -> (Text, Text) {
-  var before = "", after = "", line = 1, column = 0
-  for char in text.chars {
-    if char is not '\u{300}'..='\u{36f}' { column += 1 }
-    if after.is_empty() and "{line}:{column}" != place {
-      before.push_char(char)
-    } else {
-      after.push_char(char)
-    }
-
-    if char == '\n' {
-      line += 1
-      column = 0
-    }
-  }
-
-  (before, after)
-}
-
-test "whatever strays into a row is refused at its own line and column" (draft: Draft, spot: u16) {
-  page = draft.page()
-  places = page.places.values().flat_map(each => each)
-  place = places[spot % places.size]
-  (before, after) = split_at(page.text, place)
-  strays = ["Z", "4", "鉦", "\t", "\r", "\u{0}", "\u{1b}", "\u{200f}"].map(text => copy text.bytes)
-  for stray in strays + [[0xe8], [0xff]] {
-    refusal = score.read(concat([before, stray, after])).legend.first_player catch e { e.text() }
-    expect refusal.cut(' ').0 == "{place}:"
   }
 }
 

@@ -4,7 +4,7 @@ import ./dots
 import ./doubts
 import ./legend { Legend }
 import ./lines { Line }
-import ./part { Part }
+import ./part { Action, Part }
 import ./score { Score }
 import ./section { Section }
 import ./signs { Signs }
@@ -78,3 +78,21 @@ pub fn strikes(each: Part) -> List<Text> {
 }
 
 pub fn refusal(music: [Str]) -> Text { timed_notes("1", music) }
+
+pub const ticks_per_eighth = beats.ticks_per_beat / 8
+
+// Writes each of a part's signs with its length in eighths, as `model.part_in_eighths` does.
+pub fn part_in_eighths(part: Part) -> Text {
+  signs = part.cells.map(
+    cell => "{action_name(cell.written.action)} {(cell.end - cell.start) / ticks_per_eighth}"
+  )
+  "{part.name}: {signs.join(", ")}"
+}
+
+fn action_name(action: Action) -> Text {
+  match action {
+    :strike(pitch) => pitch.text()
+    :rest => "."
+    :hold => "-"
+  }
+}
