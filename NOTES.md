@@ -35,9 +35,7 @@ These are the ones that neither SPEC.md nor README.md gives.
 - A piece with sections doesn't loop, even if it has just one.
 
 ### The check
-- A held note counts as sounding. It fills a hole, and a partner's note against it has to be on the composer's list.
 - An entry on the composer's list covers those two notes in exactly those octaves, whichever player has which. Unisons and octaves have to be listed too.
-- Only the pair is checked. The slower part neither fills a hole nor makes a clash.
 - A hole is one row, however many signs it's written with. A hole or a clash that runs over the end of the cycle is listed at both ends, and counted twice, since the heading counts rows. Counts have commas from 1,000 on.
 - A finding is `always` only if it's the same in all its columns at every playing, so one whose beat, length or number depends on the join is listed for each way of entering.
 - The rows go by section as written, then by beat, then `at the start` first and the others as their sections are written.

@@ -1,26 +1,23 @@
 # kotekan
 
-Reads gamelan parts in number notation, and checks how two players interlock. It prints the melody
-that they make together, a practice part for each, and the places where they leave a hole or sound
-notes together that the composer hasn't listed.
+In Balinese gamelan, two players often share one fast melody, each filling the other's gaps. This is
+called *kotekan*. The *polos* is the part that mostly plays on the beat, and the *sangsih* is the part
+that plays between its notes. Together they are the *pair*.
 
-Build it with `stet build`, which writes tmp/main. Then:
+This command is for a composer who types such parts in number notation. It prints the melody that the
+pair makes together and a practice part for each player, and it checks the pair for two kinds of trouble:
+- A **hole** is a time when neither player sounds.
+- A **clash** is a time when both sound, and their two notes aren't on the composer's list of those that
+  may sound together.
 
-    tmp/main examples/study.txt                      # the melody, both practice parts and the check
-    tmp/main examples/study.txt --melody --width 40
-    tmp/main examples/study.txt --practice sangsih   # any part, by its name
-    tmp/main examples/study.txt --check
-    tmp/main examples/piece.txt                      # a piece with sections and repeats
-    tmp/main --notes < examples/study.txt            # every note's beat and length, as it was read
+A note that's held still sounds, so it can fill a hole or make a clash. Only the pair is checked, so a
+slower part or a gong does neither.
 
-It exits with 1 if it printed a check that found something, 2 if the score or an option was refused,
-3 if output was lost, 141 if a pipe's reader stopped early, and otherwise 0. A refusal gives the line
-and column of the character that's wrong, or the start of the line for a mistake in the legend, a
-section's line, the order, a part's name or a part's length.
+## Running it
 
-## Writing a score
-
-This is examples/study.txt:
+Build it with `stet build`, which writes tmp/main. This score is examples/study.txt. It begins with a
+legend, which says what each sign means. In its rows, a number is a note and a `.` is a rest. A dot
+above or below a note changes its octave, and each overline halves its length.
 
 ```
 title    = Small study
@@ -50,10 +47,10 @@ jublag:  6         -         3         -
 gong:    .         P         .         G
 ```
 
-And these are its melody and its check. The `with` row has the second player's note wherever the two
-strike different notes at once.
+This command prints its melody and its check:
 
 ```
+$ tmp/main examples/study.txt --melody --check
 Small study
 
 Combined melody
@@ -80,6 +77,33 @@ beat   length  polos at  sangsih at  what happens
 4+1/4  1/4     16:42     21:42       hole: neither player sounds
 4+1/2  1/2     16:44     21:44       clash: 3+5 isn't on your list
 ```
+
+The `player` row says who strikes each note. The `with` row has the second player's note wherever the
+two strike different notes at once. The check gives the line and column of each player's sign, so the
+clash is between the 3 at line 16, column 44, and the 5 below it.
+
+These are the other ways to run it:
+
+    tmp/main examples/study.txt                      # the melody, both practice parts and the check
+    tmp/main examples/study.txt --melody --width 40  # the melody, on a narrower page
+    tmp/main examples/study.txt --practice sangsih   # any part, by its name
+    tmp/main --notes < examples/study.txt            # every note's beat and length, as it was read
+
+The exit code says how it went:
+
+| Code | Meaning |
+|-|-|
+| 0 | It printed its reports, and any check among them found nothing. |
+| 1 | It printed a check that found a hole or a clash. |
+| 2 | The score or an option was refused. |
+| 3 | A report couldn't be written, as on a full disk. |
+| 101 | The text of `--help` couldn't be written, or the program met a bug of its own. |
+| 141 | A pipe's reader stopped early. |
+
+A refusal gives the line and column of the character that's wrong, or the start of the line for a
+mistake in the legend, a section's line, the order, a part's name or a part's length.
+
+## Writing a score
 
 **The legend** is the `key = value` lines. It needs `notes` and `pair`, and `cycle` unless every
 section has its own. A sign is one character, a key may list several with spaces between them, and a
@@ -127,10 +151,29 @@ no line in the legend. A dot that's typed right above a note with a combining ov
 
 ## A clash that keeps coming
 
-When the same clash comes several times in a row, the check lists it once. Here the pair begins with
-three strokes of 3 against 5:
+When the same clash comes several times in a row, the check lists it once. In examples/clash.txt, the
+pair begins with three strokes of 3 against 5:
 
 ```
+cycle    = 4
+notes    = 1 2 3 5 6
+gongs    = G P
+rest     = .
+overline = _
+pair     = polos sangsih
+
+         ___ ___
+polos:   3 3 3 1 . 2
+         ___ ___
+sangsih: 5 5 5 . . 1
+gong:    .   P   . G
+```
+
+```
+$ tmp/main examples/clash.txt --melody --check
+Combined melody
+p polos, s sangsih, + both, - still ringing, ? hole, ! clash
+
 beat    1     2     3     4
         ___   ___
 melody: 3 3   3 1   .     2
@@ -142,12 +185,12 @@ gong:   .     P     .     G
 Check of polos and sangsih: 1 hole, 2 clashes
 
 beat  length  polos at  sangsih at  what happens
-1     1+1/2   13:10     15:10       clash: 3+5 isn't on your list (3 times)
-3     1       13:18     15:18       hole: neither player sounds
-4     1       13:20     15:20       clash: 2+1 isn't on your list
+1     1+1/2   9:10      11:10       clash: 3+5 isn't on your list (3 times)
+3     1       9:18      11:18       hole: neither player sounds
+4     1       9:20      11:20       clash: 2+1 isn't on your list
 ```
 
-The row has the beat and the places of the first one, and lasts to the end of the last. The heading
+The row has the beat and the places of the first stroke, and lasts to the end of the last. The heading
 counts it once, and the melody keeps a `!` under every stroke. It makes no difference whether both
 players strike again, or one holds.
 
@@ -189,6 +232,7 @@ gong:    .   G
 Its polos begins each section with a hold, so what's heard there depends on what came before:
 
 ```
+$ tmp/main examples/piece.txt --check
 Check of polos and sangsih: 2 holes, 1 clash
 
 section   beat  length  polos at  sangsih at  when            what happens
@@ -221,6 +265,9 @@ own practice part has `tacet` where it's left out.
 piece's start. A note's length runs through its holds across joins, and stops at the piece's end.
 
 ## What's proved, and what's only tested
+
+`stet prove` checks the proved rules against the code, for all scores at once. `stet test --scripts`
+tries the other rules on many scores.
 
 The proofs begin once the text has been sorted into lines, each character has its column, and the
 legend has been read. They end before anything is drawn or printed. Between those, for every score
@@ -255,23 +302,24 @@ that's accepted, it's proved that:
   time and as that player's, and no other. It rests exactly when both players are silent, and otherwise
   some note rings.
 
-Only tested:
-- Splitting and sorting the lines, and so that a line of dots is never taken for a part's row, or for
-  more of a comment, and that a comment's line is never taken for a blank one.
-- Finding the columns, and reading the legend, with its cycle and its list, each section's name and
-  cycle, and the order's names and counts. So is the order that's used when none is given.
-- That a `together` line in a section is refused, and so are two names that are nearly alike, and a `#`
-  on a legend's line with no space or tab before it.
-- That a well-written score is accepted, that a typed overline with no sign under it is refused, and
-  what each refusal says.
-- That a clash counts once where it begins and once at each new stroke, that a hole is a single row, and
-  that a row's lines and columns point to the right signs.
-- That no row of the check is listed twice, that one that's heard at every playing says `always`, and the
-  order of the rows.
-- That the melody shows a section's first playing, with a mark for each hole and each stroke of a clash.
-- The beats and lengths that `--notes` lists.
-- All that's drawn or printed, with the practice parts and the blank lines under low dots, and the exit
-  codes.
+The rest is only tested:
+- Splitting and sorting the lines is tested, and so that a line of dots is never taken for a part's row,
+  or for more of a comment, and that a comment's line is never taken for a blank one.
+- Finding the columns is tested. So is reading the legend, with its cycle and its list, each section's
+  name and cycle, and the order's names and counts, and so is the order that's used when none is given.
+- Tests show that a `together` line in a section is refused, and so are two names that are nearly alike,
+  and a `#` on a legend's line with no space or tab before it.
+- They show that a well-written score is accepted, that a typed overline with no sign under it is refused,
+  what each refusal says, and which of two mistakes is reported.
+- They show that a clash counts once where it begins and once at each new stroke, that a hole is a single
+  row, and that a row's lines and columns point to the right signs.
+- They show that no row of the check is listed twice, that one that's heard at every playing says
+  `always`, and that the rows are in order.
+- They show that the melody is a section's first playing, with a mark for each hole and each stroke of a
+  clash.
+- The beats and lengths that `--notes` lists are tested.
+- All that's drawn or printed is tested, with the practice parts and the blank lines under low dots, and
+  so are the exit codes.
 
 The tests generate scores with different legends, layouts and page widths, and up to four parts beside
 the pair, in rhythms down to an eighth of a beat. They read each row of the melody and of the practice
@@ -283,5 +331,15 @@ refusal or the music that was meant. The built program is run on a score of 20,0
 that comes 80,000 times, on a sign with 30 overlines, on a piece with 5,000 sections, on 20,000 stacked
 dots, on 50,000 names, and, without `--notes`, on a piece of 2^32 beats.
 
-Checked at run time: it isn't proved that the program never panics. An overflow or an index that's out
-of range would stop it, and not give a wrong answer.
+It isn't proved that the program never panics. Overflows and indexes are checked as it runs, so one
+that's out of range would stop it, and not give a wrong answer.
+
+## Finding your way in the code
+
+`read` in src/score.stet lists the steps from a score's text to its timed parts, and each step has a
+module. src/report.stet prints the reports. The melody marks the incidents that src/interlock.stet finds,
+and the check lists the findings that src/findings.stet folds them into. NOTES.md has the rules that must
+always hold, and the smaller ones that this page leaves out.
+
+A module's tests stand beside it. src/model.tests is the plain model, src/command has the tests of the
+whole command, and the scripts in test/ run the built program.

@@ -19,4 +19,5 @@ expect_text out usage
 if [ -w /dev/full ]; then
   expect_exit 3 sh -c '"$PROGRAM" "$1" > /dev/full' sh "$examples/study.txt"
   expect_text err 'the output is incomplete'
+  expect_exit 101 sh -c '"$PROGRAM" --help > /dev/full'
 fi
